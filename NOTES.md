@@ -1,0 +1,14 @@
+# Notes
+
+## Open questions
+- **How large is a "very large" group?** No bit is in two groups, so that checks are independent and the bounds can be trusted. The largest groups therefore share out whatever the smaller ones leave: 312 bits each in a 1,500-byte payload. Larger, overlapping groups would see no more, since every bit is checked already.
+- **What is "about half"?** We take it to be 40% or more.
+- **How sure are the bounds?** We take it that they should hold the true rate at least 95 times in 100.
+
+## Rules that must always hold
+1. An undamaged packet shows no failed checks, whatever it carries.
+2. The checks that fail depend on the damage alone, and never on the payload.
+3. Tallies from separate batches add up to exactly the tally of all their packets.
+4. A group size that fails about half the time is left out of the estimate. If all do, I'm told only that the link is beyond measurement.
+5. A bad link never reads as a good one, and the true error rate is nearly always within the bounds.
+6. The checks cost me only a few percent of extra bits.
