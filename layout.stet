@@ -1,0 +1,69 @@
+// Decides how many checks a packet gets, and how many bits each of them covers.
+//
+// The checks come in levels, one for each group size. A payload is thinned into ever smaller
+// samples, each a quarter of the one before, and a level covers the bits that are in one sample but
+// not in the next smaller. So every bit is in exactly one group.
+
+// The upper limit is the most that a list can hold.
+pub type PayloadSize = Int where 1 <= it <= 1 << 48
+
+// The largest payload needs this many.
+pub const max_levels = 24
+const max_checks_per_level = 32
+const max_overhead_percent = 4
+
+pub type LevelCount = Int where 2 <= it <= max_levels
+pub type ChecksPerLevel = Int where 1 <= it <= max_checks_per_level
+
+pub type Layout {
+  pub readonly payload_size: PayloadSize,
+  pub readonly levels: LevelCount,
+
+  // This is a power of two, so that a word folds evenly into one bit for each check.
+  pub readonly checks_per_level: ChecksPerLevel,
+}
+
+// Gives each level as many checks as the overhead allows, and at least one.
+pub fn Layout.new(payload_size: PayloadSize) -> Layout {
+  claim result.payload_size == payload_size
+
+  for checks in [32, 16, 8, 4, 2] {
+    layout = Layout.with_checks(payload_size, checks)
+    if layout.trailer_size() * 100 <= payload_size * max_overhead_percent { return layout }
+  }
+
+  Layout.with_checks(payload_size, 1)
+}
+
+// The largest sample is the last one that takes no more than half of the payload.
+fn Layout.with_checks(payload_size: PayloadSize, checks_per_level: ChecksPerLevel) -> Layout {
+  bits_per_check = 8 * payload_size / checks_per_level
+  var levels: LevelCount = 2, next_sample = 4
+  while levels < max_levels and 2 * next_sample <= bits_per_check {
+    levels += 1
+    next_sample *= 4
+  }
+
+  Layout { payload_size, levels, checks_per_level }
+}
+
+// The bytes that follow the payload.
+pub fn Layout.trailer_size(self) -> Size { (@levels * @checks_per_level + 7) / 8 }
+
+pub fn Layout.packet_size(self) -> Size { @payload_size + @trailer_size() }
+
+// The payload bits that this level and the smaller ones cover between them.
+pub fn Layout.sample_bits(self, level: Size) -> Size {
+  require level < @levels
+
+  if level == @levels - 1 { 8 * @payload_size } else { @checks_per_level << (2 * level) }
+}
+
+// The bits in each of a level's groups. That includes the check bit, which the link can damage too.
+// The last level's groups may differ by one bit, and then this is their mean.
+pub fn Layout.group_bits(self, level: Size) -> F64 {
+  require level < @levels
+
+  smaller = if level == 0 { 0 } else { @sample_bits(level - 1) }
+  F64(@sample_bits(level) - smaller) / F64(@checks_per_level) + 1.0
+}
