@@ -1,0 +1,172 @@
+// Computes the parities of a payload's seeded bit samples, a word at a time.
+//
+// Each word is rotated by a seeded amount, and a bit's place in the word then decides which of a
+// level's checks it belongs to. So one XOR of two words advances all of those checks. Without the
+// rotation, a fault that always hits the same bit of a byte would crowd into a few checks.
+//
+// A sample is drawn from the next larger one by laying that out in stripes as long as the sample,
+// and letting masks pick one stripe at each position. The payload is read once, and each later pass
+// reads a quarter as much as the last, so the time doesn't depend on the number of levels.
+
+import random
+import ./layout { ChecksPerLevel, Layout, max_levels }
+
+// The words that are handled side by side.
+const row = 8
+
+// A sample of up to this many words stays on the stack. That covers payloads of under 2 KB.
+const stack_words = 32
+
+// Each level's checks, in the low bits of its number.
+pub type Parities = [u32; max_levels]
+
+pub type Sampler {
+  pub readonly layout: Layout,
+
+  // How far each whole word of the payload is rotated. A partial word at the end isn't.
+  turns: List<u8>,
+
+  // One for each word of the payload, and then of each sample from the largest down. It has the
+  // bits that go on to the next sample.
+  masks: List<u64>,
+}
+
+// The order of the draws is part of the format, since both ends of a link have to make the same.
+pub fn Sampler.new(layout: Layout, seed: u64) -> Sampler {
+  claim result.layout == layout
+
+  var rng = random.new(seed), turns = List<u8>(), masks = List<u64>()
+  for _ in 0..layout.payload_size / 8 { turns.push(u8(rng.below(64))) }
+  for level in reverse 1..layout.levels {
+    masks.append(draw_masks(edit rng, layout.sample_bits(level), layout.sample_bits(level - 1)))
+  }
+
+  Sampler { layout, turns, masks }
+}
+
+fn draw_masks(edit rng: random.Rng, source_bits: Size, sample_bits: Size) -> List<u64> {
+  stripe_bits = 64 * words_for(sample_bits)
+  var masks = List.filled(words_for(source_bits), u64(0))
+  for position in 0..sample_bits {
+    stripes = (source_bits - position).ceil_div(stripe_bits)
+    picked = position + stripe_bits * rng.below(stripes)
+    masks[picked / 64] |= u64(1) << (picked % 64)
+  }
+
+  masks
+}
+
+fn words_for(bits: Size) -> Size { (bits + 63) / 64 }
+
+pub fn Sampler.parities(self, payload: [u8]) -> Parities {
+  require payload.size == @layout.payload_size
+
+  sample_words = words_for(@layout.sample_bits(@layout.levels - 2))
+  if sample_words <= stack_words {
+    var sample = [u64(0); stack_words]
+    return @sift(payload, edit sample[..sample_words])
+  }
+
+  var sample = List.filled(sample_words, u64(0))
+  @sift(payload, edit sample)
+}
+
+// A level covers what one sample has and the next lacks, so its parities are the XOR of theirs.
+simd fn Sampler.sift(self, payload: [u8], edit sample: [u64]) -> Parities {
+  checks = @layout.checks_per_level
+  var parities = [u32(0); max_levels], masks_used = words_for(8 * payload.size), size = sample.size
+  var larger = sample_payload(payload, @turns, @masks[..masks_used], edit sample)
+  for level in reverse 2..@layout.levels {
+    total = thin(edit sample[..size], @masks[masks_used..masks_used + size])
+    parities[level] = fold(larger ^ total, checks)
+    larger = total
+    masks_used += size
+    size = (size + 3) / 4
+  }
+
+  parities[1] = fold(larger ^ sample[0], checks)
+  parities[0] = fold(sample[0], checks)
+  parities
+}
+
+// Draws the largest sample, which has to start as zeros. Returns the XOR of all the rotated words.
+inline fn sample_payload(payload: [u8], turns: [u8], masks: [u64], edit sample: [u64]) -> u64 {
+  require turns.size == payload.size / 8, masks.size >= turns.size, sample.size.is_power_of_two()
+
+  last_slot = sample.size - 1
+  var total: u64 = 0, at: Size = 0
+  if sample.size >= row {
+    var totals = [u64(0); row]
+    while at + row <= turns.size {
+      var words = [u64(0); row]
+      edit slots = sample[at & last_slot..(at & last_slot) + row]
+      for k in 0..row {
+        words[k] = payload.load_le64(8 * (at + k)).rotate_left(turns[at + k])
+      }
+
+      for k in 0..row { totals[k] ^= words[k] }
+      for k in 0..row { words[k] &= masks[at + k] }
+      for k in 0..row { slots[k] ^= words[k] }
+      at += row
+    }
+
+    for k in 0..row { total ^= totals[k] }
+  }
+
+  for index in at..turns.size {
+    word = payload.load_le64(8 * index).rotate_left(turns[index])
+    total ^= word
+    sample[index & last_slot] ^= word & masks[index]
+  }
+
+  if payload.size % 8 != 0 {
+    word = payload[8 * turns.size..].load_le64_padded()
+    total ^= word
+    sample[turns.size & last_slot] ^= word & masks[turns.size]
+  }
+
+  total
+}
+
+// Draws the next sample into the first quarter of this one, or its first word if it has under four.
+// Returns the XOR of the words that it had.
+inline fn thin(edit sample: [u64], masks: [u64]) -> u64 {
+  require masks.size == sample.size, sample.size.is_power_of_two()
+
+  var total: u64 = 0
+  if sample.size < 4 {
+    var picked: u64 = 0
+    for index, word in sample {
+      total ^= word
+      picked |= word & masks[index]
+    }
+
+    sample[0] = picked
+    return total
+  }
+
+  quarter = sample.size / 4
+  for slot in 0..quarter {
+    var picked: u64 = 0
+    for stripe in 0..4 {
+      word = sample[slot + stripe * quarter]
+      total ^= word
+      picked |= word & masks[slot + stripe * quarter]
+    }
+
+    sample[slot] = picked
+  }
+
+  total
+}
+
+// XORs together the bits of a word that belong to each check.
+inline fn fold(word: u64, checks: ChecksPerLevel) -> u32 {
+  var folded = u32.wrap(word) ^ u32(word >> 32), width = 32
+  while width > checks {
+    width /= 2
+    folded = (folded ^ (folded >> width)) & ((u32(1) << width) - 1)
+  }
+
+  folded
+}
