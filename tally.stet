@@ -1,0 +1,85 @@
+// Counts the checks that failed, for each group size, over any number of packets.
+
+import ./layout { Layout, PayloadSize, max_levels }
+
+// This keeps every count, and every sum of them, inside an Int. It's over three years of ten
+// million packets a second.
+pub const max_packets = 1 << 50
+
+pub type PacketCount = Int where 0 <= it <= max_packets
+
+pub type TallyError = different_payload_sizes | too_many_packets | impossible_counts
+
+TallyError is Shown {
+  fn text(self) -> Text {
+    match self {
+      :different_payload_sizes => "the tallies are for payloads of different sizes"
+      :too_many_packets => "a tally holds at most 2^50 packets"
+      :impossible_counts => "no packets could give those counts"
+    }
+  }
+}
+
+// A tally owns no memory, so making one for each packet is cheap.
+pub type Tally {
+  pub readonly layout: Layout,
+  pub readonly packets: PacketCount,
+
+  // By level, from the smallest groups up. The levels that the layout doesn't have stay at 0.
+  pub readonly failed: [Int; max_levels],
+}
+
+Tally is Equal
+
+pub fn Tally.new(payload_size: PayloadSize) -> Tally {
+  claim result.packets == 0 and result.is_clean()
+
+  Tally { layout: Layout(payload_size), packets: 0, failed: [0; max_levels] }
+}
+
+// Rebuilds a tally from its `packets` and `counts()`, such as those that the far end has sent.
+pub fn Tally.from_counts(payload_size: PayloadSize, packets: Int, counts: [Int]) -> Tally {
+  layout = Layout(payload_size)
+  if packets > max_packets { fail TallyError.too_many_packets }
+  if packets < 0 or counts.size != layout.levels { fail TallyError.impossible_counts }
+
+  var failed = [0; max_levels]
+  for level, count in counts {
+    if not (0 <= count <= packets * layout.checks_per_level) { fail TallyError.impossible_counts }
+    failed[level] = count
+  }
+
+  Tally { layout, packets, failed }
+}
+
+// Adds another batch of packets. They may have had a different seed.
+pub fn Tally.add(edit self, other: Tally) fails TallyError {
+  claim fails == (old @layout != other.layout or old @packets + other.packets > max_packets)
+  claim if fails { self == old self }
+  claim if succeeds {
+    @layout == old @layout and @packets == old @packets + other.packets
+  }
+
+  claim if succeeds {
+    every level in 0..max_levels { @failed[level] == (old @failed)[level] + other.failed[level] }
+  }
+
+  if @layout != other.layout { fail :different_payload_sizes }
+  if @packets + other.packets > max_packets { fail :too_many_packets }
+
+  @packets += other.packets
+  for level in 0..max_levels { @failed[level] += other.failed[level] }
+}
+
+// The checks that failed for each group size, smallest first.
+pub fn Tally.counts(self) -> [Int] { @failed[..@layout.levels] }
+
+// The checks that were made for each group size.
+pub fn Tally.checks(self) -> Size { @packets * @layout.checks_per_level }
+
+// Whether no check has failed.
+pub fn Tally.is_clean(self) -> Bool {
+  claim result == every level in 0..max_levels { @failed[level] == 0 }
+
+  @failed.all(count => count == 0)
+}
