@@ -53,7 +53,7 @@ pub fn Layout.trailer_size(self) -> Size { (@levels * @checks_per_level + 7) / 8
 pub fn Layout.packet_size(self) -> Size { @payload_size + @trailer_size() }
 
 // The payload bits that this level and the smaller ones cover between them.
-pub fn Layout.sample_bits(self, level: Size) -> Size {
+internal fn Layout.sample_bits(self, level: Size) -> Size {
   require level < @levels
 
   if level == @levels - 1 { 8 * @payload_size } else { @checks_per_level << (2 * level) }

@@ -1,6 +1,7 @@
 // Counts the checks that failed, for each group size, over any number of packets.
 
 import ./layout { Layout, PayloadSize, max_levels }
+import ./trailer
 
 // This keeps every count, and every sum of them, inside an Int. It's over three years of ten
 // million packets a second.
@@ -38,18 +39,29 @@ pub fn Tally.new(payload_size: PayloadSize) -> Tally {
 }
 
 // Rebuilds a tally from its `packets` and `counts()`, such as those that the far end has sent.
-pub fn Tally.from_counts(payload_size: PayloadSize, packets: Int, counts: [Int]) -> Tally {
+pub fn Tally.from_counts(payload_size: PayloadSize, packets: Int, counts: [Int]) -> Tally
+    fails TallyError {
   layout = Layout(payload_size)
-  if packets > max_packets { fail TallyError.too_many_packets }
-  if packets < 0 or counts.size != layout.levels { fail TallyError.impossible_counts }
+  if packets > max_packets { fail :too_many_packets }
+  if packets < 0 or counts.size != layout.levels { fail :impossible_counts }
 
   var failed = [0; max_levels]
   for level, count in counts {
-    if not (0 <= count <= packets * layout.checks_per_level) { fail TallyError.impossible_counts }
+    if not (0 <= count <= packets * layout.checks_per_level) { fail :impossible_counts }
     failed[level] = count
   }
 
   Tally { layout, packets, failed }
+}
+
+// The tally of one packet, from the trailer that its payload calls for and the one that it has.
+pub fn compare_trailers(layout: Layout, expected: [u8], received: [u8]) -> Tally {
+  var failed = [0; max_levels]
+  for level in 0..layout.levels {
+    failed[level] = trailer.count_differences(expected, received, layout.checks_per_level, level)
+  }
+
+  Tally { layout, packets: 1, failed }
 }
 
 // Adds another batch of packets. They may have had a different seed.

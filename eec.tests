@@ -1,0 +1,93 @@
+import codec
+import random
+
+type TestedSize = Int where 1 <= it <= 3000
+
+fn random_bytes(size: Size, seed: u64) -> List<u8> {
+  var rng = random.stream(seed, 1)
+  rng.bytes(size)
+}
+
+fn flipped(take packet: List<u8>, bits: [u16]) -> List<u8> {
+  for bit in bits { packet[Int(bit) / 8 % packet.size] ^= u8(1) << (bit % 8) }
+  packet
+}
+
+test "an undamaged packet keeps its payload, and fails no check" (size: TestedSize, seed: u64) {
+  payload = random_bytes(size, seed)
+  packet = Code(size, seed).encode(payload)
+  expect packet[..size] == payload
+  expect Code(size, seed).inspect(packet).is_clean()
+}
+
+test "stamping overwrites whatever was in the trailer" (size: TestedSize, seed: u64) {
+  code = Code(size, seed)
+  var packet = random_bytes(code.packet_size(), seed)
+  expected = code.encode(packet[..size])
+  code.stamp(edit packet)
+  expect packet == expected
+}
+
+// These sizes have 1, 1, 2, 4, 8, 16 and 32 checks for each level.
+test "each flipped bit fails one check, and the groups have the sizes that the layout gives" {
+  size = each(1, 27, 64, 75, 130, 257, 501)
+  code = Code(size, 3)
+  shape = Layout(size)
+  var packet = code.encode(random_bytes(size, 3)), total = Tally(size)
+  for bit in 0..8 * size + shape.levels * shape.checks_per_level {
+    packet[bit / 8] ^= u8(1) << (bit % 8)
+    one = code.inspect(packet)
+    expect one.counts().sum() == 1
+    total.add(one)
+    packet[bit / 8] ^= u8(1) << (bit % 8)
+  }
+
+  for level, count in total.counts() {
+    expect F64(count) == shape.group_bits(level) * F64(shape.checks_per_level)
+  }
+}
+
+test "the failed checks depend on the damage alone" (size: TestedSize, seed: u64, damage: [u16]) {
+  code = Code(size, seed)
+  zeros = flipped(code.encode(List.filled(size, u8(0))), damage)
+  noise = flipped(code.encode(random_bytes(size, seed)), damage)
+  expect code.inspect(zeros) == code.inspect(noise)
+}
+
+test "batches add up to the tally of all their packets" (damages: [List<u16>], cut: u8) {
+  code = Code(200, 5)
+  var whole = Tally(200), first = Tally(200), second = Tally(200)
+  for index, damage in damages {
+    one = code.inspect(flipped(code.encode(random_bytes(200, u64(index))), damage))
+    whole.add(one)
+    if index < cut { first.add(one) } else { second.add(one) }
+  }
+
+  second.add(first)
+  expect second == whole and whole.packets == damages.size
+}
+
+test "a receiver that's stuck on one level fails half of the checks" {
+  expect Code(1500, 1).inspect([each(u8(0), 255); 1520]).counts() == [16; 5]
+}
+
+test "bytes of the wrong size are refused" {
+  code = Code(64, 1)
+  expect code.encode([0; 63]) fails WrongSize { expected: 64, actual: 63 }
+  expect code.inspect([0; 64]) fails WrongSize { expected: 66, actual: 64 }
+  var long = [u8(7); 67]
+  expect code.stamp(edit long) fails WrongSize { expected: 66, actual: 67 }
+  expect long == [7; 67]
+}
+
+fn trailer_hex(size: PayloadSize, seed: u64) -> Text {
+  payload = List.filled_by(size, index => u8(index % 251))
+  codec.hex(Code(size, seed).encode(payload)[size..])
+}
+
+// If these change, radios that run different versions can't measure each other.
+test trailer_hex {
+  64, 1   => "3254"
+  1500, 1 => "69450b8f18b90c160a6907436dabadc21e234bcf"
+  1500, 2 => "5aafedd66f576805ab8bbf57fd0f670fed29ff86"
+}
