@@ -3,11 +3,13 @@
 
 pub module
 
+import ./evidence
 import ./layout
 import ./sampler { Sampler }
 import ./tally
 import ./trailer
 
+pub type Evidence = evidence.Evidence
 pub type ChecksPerLevel = layout.ChecksPerLevel
 pub type LevelCount = layout.LevelCount
 pub type PayloadSize = layout.PayloadSize

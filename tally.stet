@@ -1,5 +1,6 @@
 // Counts the checks that failed, for each group size, over any number of packets.
 
+import ./evidence { Evidence }
 import ./layout { Layout, PayloadSize, max_levels }
 import ./trailer
 
@@ -88,6 +89,13 @@ pub fn Tally.counts(self) -> [Int] { @failed[..@layout.levels] }
 
 // The checks that were made for each group size.
 pub fn Tally.checks(self) -> Size { @packets * @layout.checks_per_level }
+
+// What each group size showed, smallest first.
+pub fn Tally.evidence(self) -> List<Evidence> {
+  List.filled_by(@layout.levels, level => {
+    Evidence { group_bits: @layout.group_bits(level), checks: @checks(), failed: @failed[level] }
+  })
+}
 
 // Whether no check has failed.
 pub fn Tally.is_clean(self) -> Bool {

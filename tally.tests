@@ -6,6 +6,7 @@ test "tallies add count by count" {
   expect tally.packets == 5 and tally.checks() == 160
   expect tally.counts() == [1, 1, 6, 16, 104]
   expect not tally.is_clean()
+  expect tally.evidence()[3] == Evidence { group_bits: 49.0, checks: 160, failed: 16 }
 }
 
 test "a tally for another payload size is refused, and changes nothing" {
