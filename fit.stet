@@ -1,0 +1,106 @@
+// Finds the error rate that best explains some counts of failed checks, and bounds on it.
+//
+// No two groups share a bit. So if bits are flipped independently, each size's count is binomial
+// and independent of the others, and their likelihoods simply multiply.
+
+import ./evidence { Evidence }
+
+// A share of the link's bits that are flipped, with bounds on the true share.
+pub data Estimate { rate: F64, low: F64, high: F64 }
+
+// At this rate, what's received has nothing to do with what was sent.
+const noise_rate = 0.5
+
+// Searches go by ratios, so this stands in for 0. It's far below one flip in the largest tally.
+const tiny_rate = 1e-40
+
+// The bounds are where the misfit has risen by this much. It's the 99% point of chi-squared, which
+// leaves room for the bounds to hold 95% of the time when there are only a few failures.
+const bounds_margin = 6.635
+
+// Enough to narrow any range of rates to the precision of an F64.
+const search_steps = 60
+
+// The sizes mustn't be saturated.
+pub fn estimate(sizes: [Evidence]) -> Estimate {
+  rate = best_rate(sizes)
+  limit = misfit(sizes, rate) + bounds_margin
+  low = farthest(rate, 0.0, other => misfit(sizes, other) <= limit)
+  high = farthest(rate, noise_rate, other => misfit(sizes, other) <= limit)
+  Estimate { rate, low, high }
+}
+
+// The chance of an odd number of flips in a group, which is (1 - (1 - 2 * rate)^bits) / 2. It's
+// written this way to stay accurate for tiny rates.
+fn failure_chance(group_bits: F64, rate: F64) -> F64 {
+  -(group_bits * (-2.0 * rate).log1p()).expm1() / 2.0
+}
+
+// How badly a rate explains the counts, as a deviance: 0 if it predicts each of them exactly.
+fn misfit(sizes: [Evidence], rate: F64) -> F64 {
+  var total = 0.0
+  for size in sizes {
+    total += deviance(size, failure_chance(size.group_bits, rate))
+  }
+
+  total
+}
+
+fn deviance(size: Evidence, chance: F64) -> F64 {
+  expected = F64(size.checks) * chance
+  surplus = F64(size.failed) - expected
+  failing = log_ratio(size.failed, surplus / expected)
+  passing = log_ratio(size.checks - size.failed, -surplus / (F64(size.checks) - expected))
+  2.0 * (failing + passing)
+}
+
+// Returns count * ln(count / expected), given how far the count is over, as a share of `expected`.
+fn log_ratio(count: Size, share_over: F64) -> F64 {
+  if count == 0 { 0.0 } else { F64(count) * share_over.log1p() }
+}
+
+// The misfit levels off wherever a size saturates, and can have more than one dip. So this scans
+// for the deepest before it narrows in.
+fn best_rate(sizes: [Evidence]) -> F64 {
+  var failed = 0.0, bits = 0.0
+  for size in sizes {
+    failed += F64(size.failed)
+    bits += F64(size.checks) * size.group_bits
+  }
+
+  if failed == 0.0 { return 0.0 }
+
+  // Each failed check has at least one flipped bit, so the scan can start there.
+  step = 1.25
+  var best = noise_rate, least = F64.infinity(), rate = failed / bits
+  while rate < noise_rate {
+    here = misfit(sizes, rate)
+    if here < least { (best, least) = (rate, here) }
+    rate *= step
+  }
+
+  var low = best / step, high = min(best * step, noise_rate)
+  for _ in 0..search_steps {
+    third = (high - low) / 3.0
+    if misfit(sizes, low + third) < misfit(sizes, high - third) {
+      high -= third
+    } else {
+      low += third
+    }
+  }
+
+  low
+}
+
+// Goes from a value that's plausible toward an end, and returns where values stop being plausible.
+fn farthest(start: F64, end: F64, is_plausible: fn(F64) -> Bool) -> F64 {
+  if is_plausible(end) { return end }
+
+  var inside = max(start, tiny_rate), outside = max(end, tiny_rate)
+  for _ in 0..search_steps {
+    middle = (inside * outside).sqrt()
+    if is_plausible(middle) { inside = middle } else { outside = middle }
+  }
+
+  outside
+}
