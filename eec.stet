@@ -4,11 +4,15 @@
 pub module
 
 import ./evidence
+import ./fit
 import ./layout
+import ./reading
 import ./sampler { Sampler }
 import ./tally
 import ./trailer
 
+pub type Reading = reading.Reading
+pub type Estimate = fit.Estimate
 pub type Evidence = evidence.Evidence
 pub type ChecksPerLevel = layout.ChecksPerLevel
 pub type LevelCount = layout.LevelCount

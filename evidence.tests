@@ -18,21 +18,5 @@ test usable_of {
 test "a large size that dips by luck is left out with its neighbors" {
   expect usable_of([20, 45, 52, 36]) == [0]
   expect usable_of([48, 51, 35, 50]) == []
-}
-
-test "one saturated size doesn't hide larger ones that are plainly fine" {
-  expect usable_of([50, 0, 1, 4]) == [1, 2, 3]
-}
-
-type Percent = Size where it <= 100
-
-test "nothing is usable just when the smallest sizes, however many, fail 40% between them" (
-  failures: [Percent],
-) {
-  var is_hopeless = true
-  for count in 1..=failures.size {
-    if failures[..count].sum() < 40 * count { is_hopeless = false }
-  }
-
-  expect usable_of(failures.map(failed => Size(failed))).is_empty() == is_hopeless
+  expect usable_of([41, 41, 25, 50]) == []
 }

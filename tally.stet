@@ -2,6 +2,7 @@
 
 import ./evidence { Evidence }
 import ./layout { Layout, PayloadSize, max_levels }
+import ./reading { Reading }
 import ./trailer
 
 // This keeps every count, and every sum of them, inside an Int. It's over three years of ten
@@ -96,6 +97,9 @@ pub fn Tally.evidence(self) -> List<Evidence> {
     Evidence { group_bits: @layout.group_bits(level), checks: @checks(), failed: @failed[level] }
   })
 }
+
+// Estimates the link's bit error rate over all of these packets.
+pub fn Tally.reading(self) -> Reading { reading.from_evidence(@evidence()) }
 
 // Whether no check has failed.
 pub fn Tally.is_clean(self) -> Bool {

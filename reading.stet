@@ -1,0 +1,46 @@
+// Turns what each group size showed into what the crew is told.
+
+import ./evidence { Evidence }
+import ./fit { Estimate }
+
+// With fewer checks of each size than this, a saturated size passes for a good one too often.
+const min_checks = 32
+
+pub type Reading = too_few_packets | measured(Estimate) | beyond_measurement
+
+Reading is Shown {
+  fn text(self) -> Text {
+    match self {
+      :too_few_packets => "too few packets"
+      :measured(estimate) => describe(estimate)
+      :beyond_measurement => "beyond measurement"
+    }
+  }
+}
+
+// The sizes have to be given smallest first.
+pub fn from_evidence(sizes: [Evidence]) -> Reading {
+  if sizes.all(size => size.checks == 0) { return :too_few_packets }
+  if sizes.all(size => size.is_saturated()) { return :beyond_measurement }
+  if sizes.any(size => size.checks < min_checks) { return :too_few_packets }
+
+  usable = evidence.usable(sizes)
+  if usable.is_empty() { return :beyond_measurement }
+
+  :measured(fit.estimate(usable))
+}
+
+fn describe(estimate: Estimate) -> Text {
+  if estimate.rate == 0.0 { return "no errors seen (under {scientific(estimate.high)})" }
+
+  "{scientific(estimate.rate)} ({scientific(estimate.low)} to {scientific(estimate.high)})"
+}
+
+// Writes a rate with three digits, as in 1.25e-4.
+fn scientific(rate: F64) -> Text {
+  if rate <= 0.0 or not rate.is_finite() { return "{rate}" }
+
+  exponent = rate.log10().floor()
+  digits = (rate / F64(10).pow(exponent)).to_fixed(2)
+  if digits == "10.00" { "1.00e{exponent + 1.0}" } else { "{digits}e{exponent}" }
+}

@@ -1,0 +1,38 @@
+import ./tally { Tally }
+
+// The groups have 2, 4, 13, 49 and 312 bits, and each packet has 32 of each.
+fn reading_of(packets: Int, counts: [Int]) -> Reading {
+  Tally.from_counts(1500, packets, counts).reading()
+}
+
+test "if every size fails about half the time, that's all the reading says" {
+  expect reading_of(100, [1280, 1600, 1590, 1620, 1600]) == :beyond_measurement
+  expect reading_of(100, [1279, 1540, 1590, 1620, 1600]) is :measured(_)
+  expect Tally.from_counts(64, 1, [1, 1, 2, 1, 1]).reading() == :beyond_measurement
+}
+
+test "a saturated size has no say in the estimate" {
+  one = reading_of(100, [63, 124, 370, 1005, 1540])
+  expect one is :measured(_)
+  expect reading_of(100, [63, 124, 370, 1005, 1650]) == one
+}
+
+test "a lucky dip in one packet of noise isn't taken for a measurement" {
+  expect reading_of(1, [15, 15, 8, 19, 22]) == :beyond_measurement
+  expect reading_of(1, [14, 13, 15, 8, 16]) == :beyond_measurement
+}
+
+test "there's no estimate until each size has 32 checks" {
+  expect Tally(1500).reading() == :too_few_packets
+  expect Tally.from_counts(64, 15, [0; 5]).reading() == :too_few_packets
+  expect Tally.from_counts(64, 16, [0; 5]).reading() is :measured(_)
+  expect reading_of(1, [0; 5]) is :measured(_)
+}
+
+test "a reading prints in a few words" {
+  estimate = Estimate { rate: 0.000125, low: 0.00009999, high: 0.5 }
+  expect "{Reading.measured(estimate)}" == "1.25e-4 (1.00e-4 to 5.00e-1)"
+  expect "{reading_of(1000, [0; 5])}" == "no errors seen (under 2.73e-7)"
+  expect "{Reading.beyond_measurement}" == "beyond measurement"
+  expect "{Reading.too_few_packets}" == "too few packets"
+}

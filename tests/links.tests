@@ -1,0 +1,58 @@
+// Sends real packets over simulated links, and compares the readings with the truth.
+
+import random
+import ../demo/link
+import ../eec { Code, Reading, Tally }
+
+fn read_noisy_link(code: Code, packets: Int, error_rate: F64, seed: Int) -> Reading {
+  var rng = random.new(seed), tally = Tally(code.payload_size())
+  sent = code.encode(rng.bytes(code.payload_size()))
+  for _ in 0..packets {
+    var packet = copy sent
+    _ = link.add_noise(edit rng, edit packet, error_rate)
+    tally.add(code.inspect(packet))
+  }
+
+  tally.reading()
+}
+
+test "the bounds hold the true rate at least 95 times in 100" {
+  set_time_limit(120s)
+  (payload_size, packets) = each((1500, 1), (1500, 8), (64, 16))
+  error_rate = each(1e-5, 2e-4, 1e-3, 2.6e-3, 0.016, 0.06, 0.15)
+  code = Code(payload_size, 1)
+  var held = 0
+  for seed in 0..200 {
+    reading = read_noisy_link(code, packets, error_rate, seed)
+    if reading is :measured(found) and found.low <= error_rate <= found.high { held += 1 }
+  }
+
+  expect held >= 190
+}
+
+test "many packets give a steady reading, at any rate that can be measured" {
+  (error_rate, packets) = each((1e-5, 20_000), (1e-4, 2000), (1e-3, 300), (0.02, 300), (0.25, 300))
+  :measured(found) = read_noisy_link(Code(1500, 1), packets, error_rate, 1) else panic("no rate")
+  expect 0.85 * error_rate < found.low < error_rate < found.high < 1.15 * error_rate
+}
+
+test "pure noise is beyond measurement" {
+  expect read_noisy_link(Code(1500, 1), 20, 0.5, each(0..10)) == :beyond_measurement
+}
+
+test "even one packet of pure noise never reads as a usable link" {
+  code = Code(1500, 1)
+  var rng = random.new(1)
+  for _ in 0..2000 {
+    reading = code.inspect(rng.bytes(code.packet_size())).reading()
+    expect reading is :beyond_measurement or (reading is :measured(found) and found.rate > 0.05)
+  }
+}
+
+test "a receiver that's stuck on one level is beyond measurement" {
+  code = Code(each(64, 100, 300, 1500, 9000), 1)
+  packet = List.filled(code.packet_size(), each(u8(0), 255))
+  var tally = Tally(code.payload_size())
+  for _ in 0..32 { tally.add(code.inspect(packet)) }
+  expect tally.reading() == :beyond_measurement
+}
