@@ -18,6 +18,9 @@ const tiny_rate = 1e-40
 // leaves room for the bounds to hold 95% of the time when there are only a few failures.
 const bounds_margin = 6.635
 
+// An even link's sizes are found to disagree about once in 10,000 readings.
+const disagreement_sigmas = 3.72
+
 // Enough to narrow any range of rates to the precision of an F64.
 const search_steps = 60
 
@@ -28,6 +31,44 @@ pub fn estimate(sizes: [Evidence]) -> Estimate {
   low = farthest(rate, 0.0, other => misfit(sizes, other) <= limit)
   high = farthest(rate, noise_rate, other => misfit(sizes, other) <= limit)
   Estimate { rate, low, high }
+}
+
+// Whether one error rate explains all of these sizes, which may include saturated ones. It doesn't
+// if some packets were hit much harder than others.
+pub fn agree(sizes: [Evidence]) -> Bool {
+  // This is Wilson and Hilferty's approximation to a point of chi-squared. It has a degree of
+  // freedom for each size, and none is taken off for the fit, since pure noise leaves nothing to
+  // fit.
+  freedom = F64(sizes.size)
+  spread = 2.0 / (9.0 * freedom)
+  limit = freedom * (1.0 - spread + disagreement_sigmas * spread.sqrt()).powi(3)
+  misfit(sizes, best_rate(sizes)) <= limit
+}
+
+// Estimates the mean rate when the sizes disagree. `sizes` has them all, smallest first.
+//
+// Heavy damage in a few packets makes every size read too low, and the large ones most of all. So
+// the rate comes from as many of the smallest as agree, and the bounds don't assume any one rate.
+pub fn estimate_uneven(sizes: [Evidence]) -> Estimate {
+  var trusted = evidence.usable(sizes)
+  while trusted.size > 1 and not agree(trusted) { trusted = trusted[..trusted.size - 1] }
+
+  // The trusted sizes may have missed the damage, so no size's failures are left unexplained.
+  low = least_rate(sizes)
+  var rate = max(best_rate(trusted), low)
+  for size in sizes { rate = max(rate, failure_bound(size, 0.0) / size.group_bits) }
+
+  // A check fails at least as often as one bit is flipped, so long as that's under half the time.
+  // A size that clearly fails more than half the time shows that it isn't, as on an inverted link.
+  is_past_noise = sizes.any(size => failure_bound(size, 0.0) > 0.55)
+  high = if is_past_noise { 1.0 } else { max(failure_bound(sizes[0], 1.0), rate) }
+  Estimate { rate, low, high }
+}
+
+// Bounds a size's chance of failing, from below if `end` is 0 and from above if it's 1.
+fn failure_bound(size: Evidence, end: F64) -> F64 {
+  share = F64(size.failed) / F64(size.checks)
+  farthest(share, end, chance => share == chance or deviance(size, chance) <= bounds_margin)
 }
 
 // The chance of an odd number of flips in a group, which is (1 - (1 - 2 * rate)^bits) / 2. It's
@@ -59,20 +100,24 @@ fn log_ratio(count: Size, share_over: F64) -> F64 {
   if count == 0 { 0.0 } else { F64(count) * share_over.log1p() }
 }
 
-// The misfit levels off wherever a size saturates, and can have more than one dip. So this scans
-// for the deepest before it narrows in.
-fn best_rate(sizes: [Evidence]) -> F64 {
+// However the flips fall, each failed check has at least one.
+fn least_rate(sizes: [Evidence]) -> F64 {
   var failed = 0.0, bits = 0.0
   for size in sizes {
     failed += F64(size.failed)
     bits += F64(size.checks) * size.group_bits
   }
 
-  if failed == 0.0 { return 0.0 }
+  failed / bits
+}
 
-  // Each failed check has at least one flipped bit, so the scan can start there.
+// The misfit levels off wherever a size saturates, and can have more than one dip. So this scans
+// for the deepest before it narrows in.
+fn best_rate(sizes: [Evidence]) -> F64 {
+  if sizes.all(size => size.failed == 0) { return 0.0 }
+
   step = 1.25
-  var best = noise_rate, least = F64.infinity(), rate = failed / bits
+  var best = noise_rate, least = F64.infinity(), rate = least_rate(sizes)
   while rate < noise_rate {
     here = misfit(sizes, rate)
     if here < least { (best, least) = (rate, here) }

@@ -6,13 +6,16 @@ import ./fit { Estimate }
 // With fewer checks of each size than this, a saturated size passes for a good one too often.
 const min_checks = 32
 
-pub type Reading = too_few_packets | measured(Estimate) | beyond_measurement
+// `uneven` means that no single rate explains the counts, as when the link fades or drops out. Its
+// estimate is a rough one of the mean rate, with wide bounds.
+pub type Reading = too_few_packets | measured(Estimate) | uneven(Estimate) | beyond_measurement
 
 Reading is Shown {
   fn text(self) -> Text {
     match self {
       :too_few_packets => "too few packets"
       :measured(estimate) => describe(estimate)
+      :uneven(estimate) => "uneven, roughly {describe(estimate)}"
       :beyond_measurement => "beyond measurement"
     }
   }
@@ -25,9 +28,18 @@ pub fn from_evidence(sizes: [Evidence]) -> Reading {
   if sizes.any(size => size.checks < min_checks) { return :too_few_packets }
 
   usable = evidence.usable(sizes)
+  if not fit.agree(sizes) or would_hide_damage(usable, sizes) {
+    return :uneven(fit.estimate_uneven(sizes))
+  }
+
   if usable.is_empty() { return :beyond_measurement }
 
   :measured(fit.estimate(usable))
+}
+
+// Whether the usable sizes would report no errors, though checks of another size have failed.
+fn would_hide_damage(usable: [Evidence], sizes: [Evidence]) -> Bool {
+  0 < usable.size < sizes.size and usable.all(size => size.failed == 0)
 }
 
 fn describe(estimate: Estimate) -> Text {

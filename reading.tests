@@ -1,4 +1,4 @@
-import ./tally { Tally }
+import ./tally { PacketCount, Tally }
 
 // The groups have 2, 4, 13, 49 and 312 bits, and each packet has 32 of each.
 fn reading_of(packets: Int, counts: [Int]) -> Reading {
@@ -22,6 +22,29 @@ test "a lucky dip in one packet of noise isn't taken for a measurement" {
   expect reading_of(1, [14, 13, 15, 8, 16]) == :beyond_measurement
 }
 
+test "a burst that saturates one size is neither ignored nor taken for a dead link" {
+  counts = each([16, 0, 0, 0, 0], [0, 0, 0, 0, 16])
+  expect reading_of(1, counts) is :uneven(found) and found.rate > 0.0
+}
+
+type Share = F64 where 0.0 <= it <= 1.0
+
+test "any counts give ordered bounds, and a rate of 0 only if no check failed" (
+  packets: PacketCount,
+  shares: [Share; 5],
+) {
+  checks = 32 * packets
+  counts = shares.map(share => (share * F64(checks)).to_int_clamped(0, checks))
+  match reading_of(packets, counts) {
+    :measured(found) | :uneven(found) => {
+      expect 0.0 <= found.low <= found.rate <= found.high <= 1.0
+      expect (found.rate == 0.0) == (counts.sum() == 0)
+    }
+    :beyond_measurement => expect 10 * counts[0] >= 4 * checks
+    :too_few_packets => expect packets == 0
+  }
+}
+
 test "there's no estimate until each size has 32 checks" {
   expect Tally(1500).reading() == :too_few_packets
   expect Tally.from_counts(64, 15, [0; 5]).reading() == :too_few_packets
@@ -32,6 +55,7 @@ test "there's no estimate until each size has 32 checks" {
 test "a reading prints in a few words" {
   estimate = Estimate { rate: 0.000125, low: 0.00009999, high: 0.5 }
   expect "{Reading.measured(estimate)}" == "1.25e-4 (1.00e-4 to 5.00e-1)"
+  expect "{Reading.uneven(estimate)}" == "uneven, roughly 1.25e-4 (1.00e-4 to 5.00e-1)"
   expect "{reading_of(1000, [0; 5])}" == "no errors seen (under 2.73e-7)"
   expect "{Reading.beyond_measurement}" == "beyond measurement"
   expect "{Reading.too_few_packets}" == "too few packets"

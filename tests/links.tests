@@ -56,3 +56,66 @@ test "a receiver that's stuck on one level is beyond measurement" {
   for _ in 0..32 { tally.add(code.inspect(packet)) }
   expect tally.reading() == :beyond_measurement
 }
+
+// Returns the reading, and the share of the bits that were really flipped.
+fn read_damaged(packets: Int, damage: fn(Int, edit [u8]) -> Int) -> (Reading, F64) {
+  code = Code(1500, 1)
+  var tally = Tally(1500), flips = 0
+  for index in 0..packets {
+    var packet = code.encode([0; 1500])
+    flips += damage(index, edit packet)
+    tally.add(code.inspect(packet))
+  }
+
+  (tally.reading(), F64(flips) / F64(8 * packets * code.packet_size()))
+}
+
+test "a link that fades or drops out is called uneven, and its mean rate is within the bounds" {
+  (usual, worst, period) = each((1e-6, 0.5, 2), (1e-6, 0.5, 100), (1e-4, 0.02, 5), (1e-3, 0.1, 10))
+  var rng = random.new(1)
+  (reading, truth) = read_damaged(1000, (index, edit packet) => {
+    link.add_noise(edit rng, edit packet, if index % period == 0 { worst } else { usual })
+  })
+
+  expect reading is :uneven(found) and found.low <= truth <= found.high
+  expect reading is :uneven(found) and truth / 3.0 < found.rate < 1.5 * truth
+}
+
+// A burst's flips land in different groups, and so cancel less often than independent ones would.
+test "short bursts are called uneven, and their mean rate is within the bounds" {
+  var rng = random.new(each(0..5))
+  (reading, truth) = read_damaged(2000, (_, edit packet) => {
+    start = rng.below(packet.size - 1)
+    link.add_noise(edit rng, edit packet[start..start + 2], 0.5)
+  })
+
+  expect reading is :uneven(found) and found.low <= truth <= found.high
+  expect reading is :uneven(found) and 0.9 * truth < found.rate < 2.0 * truth
+}
+
+test "a fault in one bit of every byte is measured" {
+  var rng = random.new(1)
+  (reading, truth) = read_damaged(200, (_, edit packet) => {
+    var flips = 0
+    for edit byte in packet {
+      if rng.chance(0.008) {
+        byte ^= 1
+        flips += 1
+      }
+    }
+
+    flips
+  })
+
+  expect reading is :measured(found) and (found.rate / truth - 1.0).abs() < 0.1
+}
+
+// Groups with an even number of bits pass every check here.
+test "a link that inverts every bit doesn't read as clean" {
+  (reading, _) = read_damaged(each(1, 100), (_, edit packet) => {
+    for edit byte in packet { byte = ~byte }
+    8 * packet.size
+  })
+
+  expect reading is :uneven(found) and found.rate > 0.05 and found.high == 1.0
+}
