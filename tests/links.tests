@@ -1,8 +1,8 @@
 // Sends real packets over simulated links, and compares the readings with the truth.
 
+import eec { Code, Reading, Tally }
 import random
 import ../demo/link
-import ../eec { Code, Reading, Tally }
 
 fn read_noisy_link(code: Code, packets: Int, error_rate: F64, seed: Int) -> Reading {
   var rng = random.new(seed), tally = Tally(code.payload_size())
