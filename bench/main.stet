@@ -1,0 +1,29 @@
+// Times the package on one core.
+
+import eec { Code, Tally }
+import random
+import extra/timing
+
+fn main() {
+  var rng = random.new(1)
+  report = timing.run((edit bench) => {
+    for payload_size in [64, 256, 1500, 9000, 65536] {
+      code = Code(payload_size, 1)
+      payloads = List.filled_by(16, _ => rng.bytes(payload_size))
+      packets = payloads.map(payload => code.encode(payload))
+      picks = timing.inputs(List.filled_by(16, index => index))
+      var tally = Tally(payload_size)
+      bench.time("encode {payload_size}", picks, pick => code.encode(payloads[pick]))
+      bench.time("inspect and add {payload_size}", picks, pick => {
+        tally.add(code.inspect(packets[pick]))
+        tally.packets
+      })
+    }
+
+    bench.time("new code 1500", timing.inputs([u64(1), 2]), seed => Code(1500, seed).packet_size())
+    noisy = Tally.from_counts(1500, 100, [63, 124, 370, 1005, 1600])
+    bench.time("reading", timing.inputs([noisy]), tally => tally.reading())
+  })
+
+  Console.print(report.text())
+}
