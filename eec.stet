@@ -34,6 +34,9 @@ WrongSize is Shown {
 pub type Code { sampler: Sampler }
 
 pub fn Code.new(payload_size: PayloadSize, seed: u64) -> Code {
+  claim result.payload_size() == payload_size
+  claim result.packet_size() == payload_size + 1 or 100 * result.packet_size() <= 104 * payload_size
+
   Code { sampler: Sampler(Layout(payload_size), seed) }
 }
 
@@ -43,6 +46,13 @@ pub fn Code.packet_size(self) -> Size { @sampler.layout.packet_size() }
 
 // Returns the payload followed by its checks.
 pub fn Code.encode(self, payload: [u8]) -> List<u8> fails WrongSize {
+  claim fails == (payload.size != @payload_size())
+  claim if succeeds {
+    result.size == @packet_size() and result[..payload.size] == payload
+  }
+
+  claim if succeeds { @is_intact(result) }
+
   check_size(payload, @payload_size())
   var packet = List<u8>()
   packet.reserve(@packet_size())
@@ -54,6 +64,11 @@ pub fn Code.encode(self, payload: [u8]) -> List<u8> fails WrongSize {
 
 // Encodes in place. The packet starts with its payload, and the checks overwrite the rest.
 pub fn Code.stamp(self, edit packet: [u8]) fails WrongSize {
+  claim fails == (packet.size != @packet_size())
+  claim if fails { packet == old packet }
+  claim if succeeds { packet[..@payload_size()] == (old packet)[..@payload_size()] }
+  claim if succeeds { @is_intact(packet) }
+
   check_size(packet, @packet_size())
   checks = @trailer_for(packet[..@payload_size()])
   packet[@payload_size()..].copy_from(checks[..@sampler.layout.trailer_size()])
@@ -61,9 +76,20 @@ pub fn Code.stamp(self, edit packet: [u8]) fails WrongSize {
 
 // Returns the tally of one received packet.
 pub fn Code.inspect(self, packet: [u8]) -> Tally fails WrongSize {
+  claim fails == (packet.size != @packet_size())
+  claim if succeeds { result.packets == 1 and result.layout == @sampler.layout }
+  claim if succeeds and @is_intact(packet) { result.is_clean() }
+
   check_size(packet, @packet_size())
   expected = @trailer_for(packet[..@payload_size()])
   tally.compare_trailers(@sampler.layout, expected, packet[@payload_size()..])
+}
+
+// Whether a packet ends with just the trailer that its payload calls for.
+spec fn Code.is_intact(self, packet: [u8]) -> Bool {
+  packet.size == @packet_size()
+    and packet[@payload_size()..]
+      == @trailer_for(packet[..@payload_size()])[..@sampler.layout.trailer_size()]
 }
 
 fn Code.trailer_for(self, payload: [u8]) -> trailer.Buffer {

@@ -14,7 +14,7 @@ pub fn Evidence.is_saturated(self) -> Bool { 5 * @failed >= 2 * @checks }
 // Every size above a saturated one is left out too. If it fails less often, that's most likely
 // luck, and trusting it would make a dead link look good.
 pub fn usable(sizes: [Evidence]) -> [Evidence] {
-  claim result.size <= sizes.size and result == sizes[..result.size]
+  claim result.size <= sizes.size and identical(result, sizes[..result.size])
   claim every size in result { 100 * size.failed < 40 * size.checks }
   claim if sizes.get(result.size) is some(next) { 100 * next.failed >= 40 * next.checks }
 

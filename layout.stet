@@ -26,6 +26,7 @@ pub type Layout {
 // Gives each level as many checks as the overhead allows, and at least one.
 pub fn Layout.new(payload_size: PayloadSize) -> Layout {
   claim result.payload_size == payload_size
+  claim result.trailer_size() == 1 or 100 * result.trailer_size() <= 4 * payload_size
 
   for checks in [32, 16, 8, 4, 2] {
     layout = Layout.with_checks(payload_size, checks)

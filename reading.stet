@@ -23,6 +23,14 @@ Reading is Shown {
 
 // The sizes have to be given smallest first.
 pub fn from_evidence(sizes: [Evidence]) -> Reading {
+  claim if sizes.any(size => size.checks > 0)
+      and sizes.all(size => 100 * size.failed >= 40 * size.checks) {
+    result is :beyond_measurement
+  }
+
+  claim if result is :beyond_measurement { 100 * sizes[0].failed >= 40 * sizes[0].checks }
+  claim if result is :measured(found) { identical(found, fit.estimate(evidence.usable(sizes))) }
+
   if sizes.all(size => size.checks == 0) { return :too_few_packets }
   if sizes.all(size => size.is_saturated()) { return :beyond_measurement }
   if sizes.any(size => size.checks < min_checks) { return :too_few_packets }

@@ -99,7 +99,15 @@ pub fn Tally.evidence(self) -> List<Evidence> {
 }
 
 // Estimates the link's bit error rate over all of these packets.
-pub fn Tally.reading(self) -> Reading { reading.from_evidence(@evidence()) }
+pub fn Tally.reading(self) -> Reading {
+  claim if @packets > 0 and @counts().all(count => 100 * count >= 40 * @checks()) {
+    result is :beyond_measurement
+  }
+
+  claim if result is :beyond_measurement { 100 * @failed[0] >= 40 * @checks() }
+
+  reading.from_evidence(@evidence())
+}
 
 // Whether no check has failed.
 pub fn Tally.is_clean(self) -> Bool {
