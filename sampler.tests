@@ -58,7 +58,7 @@ test "every small payload size gives the plain version's parities" {
 }
 
 test "so do sizes on each side of a change of layout" {
-  expect_plain_answers(each(499, 500, 511, 512, 1500, 2047, 2048, 8191, 8192, 9001), 7)
+  expect_plain_answers(each(499, 500, 511, 512, 1500, 2047, 2048, 8191, 8192, 9001, 65536), 7)
 }
 
 type TestedSize = Int where 1 <= it <= 3000

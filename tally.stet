@@ -1,6 +1,7 @@
 // Counts the checks that failed, for each group size, over any number of packets.
 
 import ./evidence { Evidence }
+import ./fit
 import ./layout { Layout, PayloadSize, max_levels }
 import ./reading { Reading }
 import ./trailer
@@ -105,6 +106,9 @@ pub fn Tally.reading(self) -> Reading {
   }
 
   claim if result is :beyond_measurement { 100 * @failed[0] >= 40 * @checks() }
+  claim if result is :measured(found) {
+    identical(found, fit.estimate(evidence.usable(@evidence())))
+  }
 
   reading.from_evidence(@evidence())
 }
