@@ -12,3 +12,12 @@
 4. A group size that fails about half the time is left out of the estimate. If all do, I'm told only that the link is beyond measurement.
 5. A bad link never reads as a good one, and the true error rate is nearly always within the bounds.
 6. The checks cost me only a few percent of extra bits.
+
+## Other rules
+- A packet's trailer is part of the format: the draws from the seed, the order of the checks and the inverting of every other one mustn't change, or the two ends of a link won't agree.
+- A receiver that puts out only zeros or only ones reads as beyond measurement, and not as a perfect link.
+- A reading never gives a rate of 0 if any check failed. If only sizes that were left out saw damage, it's uneven.
+- Sizes that are left out still count toward calling a link uneven, and toward the least that an uneven estimate can be.
+- If every size fails about half the time, the link is beyond measurement even with fewer than 32 checks of each. An empty tally has too few packets.
+- Up to seven spare bits at the end of a short trailer aren't checked.
+- A payload has at least one byte. Under 8 bytes, the seed makes no difference.
