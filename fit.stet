@@ -90,14 +90,18 @@ fn misfit(sizes: [Evidence], rate: F64) -> F64 {
 fn deviance(size: Evidence, chance: F64) -> F64 {
   expected = F64(size.checks) * chance
   surplus = F64(size.failed) - expected
-  failing = log_ratio(size.failed, surplus / expected)
-  passing = log_ratio(size.checks - size.failed, -surplus / (F64(size.checks) - expected))
+  failing = log_ratio(size.failed, expected, surplus)
+  passing = log_ratio(size.checks - size.failed, F64(size.checks) - expected, -surplus)
   2.0 * (failing + passing)
 }
 
-// Returns count * ln(count / expected), given how far the count is over, as a share of `expected`.
-fn log_ratio(count: Size, share_over: F64) -> F64 {
-  if count == 0 { 0.0 } else { F64(count) * share_over.log1p() }
+// Returns count * ln(count / expected), where `surplus` is count - expected. Going by the surplus
+// keeps the digits when the two are close, but would round a count that's far too small to 0.
+fn log_ratio(count: Size, expected: F64, surplus: F64) -> F64 {
+  if count == 0 { return 0.0 }
+
+  ratio = F64(count) / expected
+  F64(count) * if ratio < 0.5 { ratio.ln() } else { (surplus / expected).log1p() }
 }
 
 // However the flips fall, each failed check has at least one.

@@ -36,3 +36,9 @@ test "no failures give a rate of 0, and a bound of about three flips in all the 
   expect found.rate == 0.0 and found.low == 0.0
   expect is_close(found.high, 3.3175e-8)
 }
+
+test "one failure in the largest tally gives a tiny rate" {
+  found = estimate([Evidence { group_bits: 312.0, checks: 1 << 55, failed: 1 }])
+  expect is_close(found.rate, 1.0 / (312.0 * F64(1 << 55)))
+  expect found.rate < found.high < 10.0 * found.rate
+}
