@@ -4,6 +4,7 @@
 - **How large is a "very large" group?** No bit is in two groups, so that checks are independent and the bounds can be trusted. The largest groups therefore share out whatever the smaller ones leave: 312 bits each in a 1,500-byte payload. Larger, overlapping groups would see no more, since every bit is checked already.
 - **What is "about half"?** We take it to be 40% or more.
 - **How sure are the bounds?** We take it that they should hold the true rate at least 95 times in 100.
+- **How soon must a stuck receiver show?** Payloads of 1 to 24 and 32 to 49 bytes have one check of each size, so a packet of all zeros or all ones fails the same checks as a packet with one to three flips. We wait for 32 packets there, so that one flip can't make a link look dead.
 
 ## Rules that must always hold
 1. An undamaged packet shows no failed checks, whatever it carries.
@@ -15,7 +16,8 @@
 
 ## Other rules
 - A packet's trailer is part of the format: the draws from the seed, the order of the checks and the inverting of every other one mustn't change, or the two ends of a link won't agree.
-- A receiver that puts out only zeros or only ones reads as beyond measurement, and not as a perfect link.
+- A receiver that puts out only zeros or only ones reads as beyond measurement, and not as a perfect link. Payloads of 1 to 24 and 32 to 49 bytes have too few packets until there are 32.
+- If the smallest groups fail 75% of the time or more, in at least 32 checks, the link is beyond measurement whatever the other sizes show.
 - A reading never gives a rate of 0 if any check failed. If only sizes that were left out saw damage, it's uneven.
 - Sizes that are left out still count toward calling a link uneven, and toward the least that an uneven estimate can be.
 - If every size fails about half the time, the link is beyond measurement even with fewer than 32 checks of each. An empty tally has too few packets.

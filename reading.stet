@@ -28,12 +28,19 @@ pub fn from_evidence(sizes: [Evidence]) -> Reading {
     result is :beyond_measurement
   }
 
+  claim if sizes.size > 0
+      and sizes.all(size => size.checks >= 32)
+      and 100 * sizes[0].failed >= 75 * sizes[0].checks {
+    result is :beyond_measurement
+  }
+
   claim if result is :beyond_measurement { 100 * sizes[0].failed >= 40 * sizes[0].checks }
   claim if result is :measured(found) { identical(found, fit.estimate(evidence.usable(sizes))) }
 
   if sizes.all(size => size.checks == 0) { return :too_few_packets }
   if sizes.all(size => size.is_saturated()) { return :beyond_measurement }
   if sizes.any(size => size.checks < min_checks) { return :too_few_packets }
+  if shows_stuck_receiver(sizes[0]) { return :beyond_measurement }
 
   usable = evidence.usable(sizes)
   if not fit.agree(sizes) or would_hide_damage(usable, sizes) {
@@ -44,6 +51,10 @@ pub fn from_evidence(sizes: [Evidence]) -> Reading {
 
   :measured(fit.estimate(usable))
 }
+
+// No error rate fails the smallest groups more than half the time. But with one check of each size,
+// a receiver that's stuck on one level fails those every time, and passes some of the other sizes.
+fn shows_stuck_receiver(smallest: Evidence) -> Bool { 4 * smallest.failed >= 3 * smallest.checks }
 
 // Whether the usable sizes would report no errors, though checks of another size have failed.
 fn would_hide_damage(usable: [Evidence], sizes: [Evidence]) -> Bool {

@@ -27,6 +27,14 @@ test "a burst that saturates one size is neither ignored nor taken for a dead li
   expect reading_of(1, counts) is :uneven(found) and found.rate > 0.0
 }
 
+test "smallest groups that fail three times in four are beyond measurement, whatever the rest do" {
+  expect Tally.from_counts(48, 32, [24, 0, 24, 0, 24]).reading() == :beyond_measurement
+  expect Tally.from_counts(48, 32, [23, 0, 23, 0, 23]).reading() is :uneven(_)
+
+  // One flipped bit can do this.
+  expect Tally.from_counts(48, 1, [1, 0, 0, 0, 0]).reading() == :too_few_packets
+}
+
 type Share = F64 where 0.0 <= it <= 1.0
 
 test "any counts give ordered bounds, and a rate of 0 only if no check failed" (

@@ -105,6 +105,7 @@ pub fn Tally.reading(self) -> Reading {
     result is :beyond_measurement
   }
 
+  claim if @checks() >= 32 and 100 * @failed[0] >= 75 * @checks() { result is :beyond_measurement }
   claim if result is :beyond_measurement { 100 * @failed[0] >= 40 * @checks() }
   claim if result is :measured(found) {
     identical(found, fit.estimate(evidence.usable(@evidence())))

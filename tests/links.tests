@@ -49,12 +49,29 @@ test "even one packet of pure noise never reads as a usable link" {
   }
 }
 
-test "a receiver that's stuck on one level is beyond measurement" {
-  code = Code(each(64, 100, 300, 1500, 9000), 1)
-  packet = List.filled(code.packet_size(), each(u8(0), 255))
+// Until there are 32 packets, a payload with one check of each size may still have too few.
+fn expect_stuck_receiver_is_seen(code: Code, level: u8) {
+  one = code.inspect(List.filled(code.packet_size(), level))
   var tally = Tally(code.payload_size())
-  for _ in 0..32 { tally.add(code.inspect(packet)) }
-  expect tally.reading() == :beyond_measurement
+  for packets in 1..=40 {
+    tally.add(one)
+    is_early = one.checks() == 1 and packets < 32
+    expect tally.reading() == if is_early { :too_few_packets } else { :beyond_measurement }
+  }
+}
+
+test "a receiver that's stuck on one level is beyond measurement" {
+  level = each(u8(0), 255)
+  for payload_size in 1..=600 { expect_stuck_receiver_is_seen(Code(payload_size, 1), level) }
+  for payload_size in [1500, 9000, 65_539] {
+    expect_stuck_receiver_is_seen(Code(payload_size, 1), level)
+  }
+}
+
+type TestedSize = Int where 1 <= it <= 3000
+
+test "so is one with any payload size and seed" (payload_size: TestedSize, seed: u64) {
+  expect_stuck_receiver_is_seen(Code(payload_size, seed), each(u8(0), 255))
 }
 
 // Returns the reading, and the share of the bits that were really flipped.
