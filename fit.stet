@@ -24,8 +24,29 @@ const disagreement_sigmas = 3.72
 // Enough to narrow any range of rates to the precision of an F64.
 const search_steps = 60
 
+// Each fade that's tried needs a fit of its own, so that search stops at about three digits.
+const fade_steps = 16
+
+// Each step of scoring gains several digits.
+const scoring_steps = 4
+
 // The sizes mustn't be saturated.
-pub fn estimate(sizes: [Evidence]) -> Estimate {
+//
+// Counts that one rate explains can still hide a fade, since a packet of pure noise fails only half
+// of its checks, however many bits it has. So the upper bound allows for the worst that would fit.
+pub fn estimate(sizes: [Evidence], packets: Size) -> Estimate {
+  steady = estimate_steady(sizes)
+  limit = misfit(sizes, steady.rate) + bounds_margin
+  most_added = farthest(0.0, noise_rate, added => {
+    fit_fade(sizes, packets, steady.rate, added).misfit(sizes) <= limit
+  }, fade_steps)
+
+  worst = fit_fade(sizes, packets, steady.rate, most_added)
+  Estimate { ..steady, high: max(steady.high, worst.mean_rate()) }
+}
+
+// Takes it that every packet had the same error rate.
+fn estimate_steady(sizes: [Evidence]) -> Estimate {
   rate = best_rate(sizes)
   limit = misfit(sizes, rate) + bounds_margin
   low = farthest(rate, 0.0, other => misfit(sizes, other) <= limit)
@@ -65,6 +86,55 @@ pub fn estimate_uneven(sizes: [Evidence]) -> Estimate {
   Estimate { rate, low, high }
 }
 
+// A link with a usual error rate, on which some share of the packets get more flips on top of that.
+data Fade { usual_rate: F64, added_rate: F64, share: F64 }
+
+fn Fade.mean_rate(self) -> F64 { just_one(@usual_rate, @share * @added_rate) }
+
+// The chance that the added flips alone would fail a check.
+fn Fade.added_chance(self, group_bits: F64) -> F64 {
+  @share * failure_chance(group_bits, @added_rate)
+}
+
+fn Fade.misfit(self, sizes: [Evidence]) -> F64 {
+  var total = 0.0
+  for size in sizes {
+    usual = failure_chance(size.group_bits, @usual_rate)
+    total += deviance(size, just_one(usual, @added_chance(size.group_bits)))
+  }
+
+  total
+}
+
+// Of the fades that add a given share of flips, returns the one that's hardest to see. It has them
+// in as few packets as will hold them, where they cancel most. Its usual rate is the one that best
+// explains the counts, which Fisher's scoring finds by going down from the steady rate.
+fn fit_fade(sizes: [Evidence], packets: Size, steady_rate: F64, added: F64) -> Fade {
+  share = max(added / noise_rate, 1.0 / F64(packets))
+  var fade = Fade { usual_rate: steady_rate, added_rate: added / share, share }
+  for _ in 0..scoring_steps {
+    var score = 0.0, information = 0.0
+    for size in sizes {
+      added_chance = fade.added_chance(size.group_bits)
+      chance = just_one(failure_chance(size.group_bits, fade.usual_rate), added_chance)
+      slope = failure_slope(size.group_bits, fade.usual_rate) * (1.0 - 2.0 * added_chance)
+      weight = slope / (chance * (1.0 - chance))
+      score += weight * (F64(size.failed) - F64(size.checks) * chance)
+      information += weight * slope * F64(size.checks)
+    }
+
+    // In pure noise, the usual rate makes no difference.
+    if information == 0.0 { break }
+
+    fade.usual_rate = max(0.0, min(fade.usual_rate + score / information, steady_rate))
+  }
+
+  fade
+}
+
+// The chance that one of two independent flips happens without the other, which would undo it.
+fn just_one(a: F64, b: F64) -> F64 { a + b - 2.0 * a * b }
+
 // Bounds a size's chance of failing, from below if `end` is 0 and from above if it's 1.
 fn failure_bound(size: Evidence, end: F64) -> F64 {
   share = F64(size.failed) / F64(size.checks)
@@ -75,6 +145,11 @@ fn failure_bound(size: Evidence, end: F64) -> F64 {
 // written this way to stay accurate for tiny rates.
 fn failure_chance(group_bits: F64, rate: F64) -> F64 {
   -(group_bits * (-2.0 * rate).log1p()).expm1() / 2.0
+}
+
+// How fast that chance rises with the rate.
+fn failure_slope(group_bits: F64, rate: F64) -> F64 {
+  group_bits * (1.0 - 2.0 * rate).pow(group_bits - 1.0)
 }
 
 // How badly a rate explains the counts, as a deviance: 0 if it predicts each of them exactly.
@@ -142,11 +217,16 @@ fn best_rate(sizes: [Evidence]) -> F64 {
 }
 
 // Goes from a value that's plausible toward an end, and returns where values stop being plausible.
-fn farthest(start: F64, end: F64, is_plausible: fn(F64) -> Bool) -> F64 {
+fn farthest(
+  start: F64,
+  end: F64,
+  is_plausible: fn(F64) -> Bool,
+  steps: Size = search_steps,
+) -> F64 {
   if is_plausible(end) { return end }
 
   var inside = max(start, tiny_rate), outside = max(end, tiny_rate)
-  for _ in 0..search_steps {
+  for _ in 0..steps {
     middle = (inside * outside).sqrt()
     if is_plausible(middle) { inside = middle } else { outside = middle }
   }

@@ -22,7 +22,7 @@ Reading is Shown {
 }
 
 // The sizes have to be given smallest first.
-pub fn from_evidence(sizes: [Evidence]) -> Reading {
+pub fn from_evidence(sizes: [Evidence], packets: Size) -> Reading {
   claim if sizes.any(size => size.checks > 0)
       and sizes.all(size => 100 * size.failed >= 40 * size.checks) {
     result is :beyond_measurement
@@ -35,7 +35,9 @@ pub fn from_evidence(sizes: [Evidence]) -> Reading {
   }
 
   claim if result is :beyond_measurement { 100 * sizes[0].failed >= 40 * sizes[0].checks }
-  claim if result is :measured(found) { identical(found, fit.estimate(evidence.usable(sizes))) }
+  claim if result is :measured(found) {
+    identical(found, fit.estimate(evidence.usable(sizes), packets))
+  }
 
   if sizes.all(size => size.checks == 0) { return :too_few_packets }
   if sizes.all(size => size.is_saturated()) { return :beyond_measurement }
@@ -49,7 +51,7 @@ pub fn from_evidence(sizes: [Evidence]) -> Reading {
 
   if usable.is_empty() { return :beyond_measurement }
 
-  :measured(fit.estimate(usable))
+  :measured(fit.estimate(usable, packets))
 }
 
 // No error rate fails the smallest groups more than half the time. But with one check of each size,

@@ -64,7 +64,7 @@ test "a reading prints in a few words" {
   estimate = Estimate { rate: 0.000125, low: 0.00009999, high: 0.5 }
   expect "{Reading.measured(estimate)}" == "1.25e-4 (1.00e-4 to 5.00e-1)"
   expect "{Reading.uneven(estimate)}" == "uneven, roughly 1.25e-4 (1.00e-4 to 5.00e-1)"
-  expect "{reading_of(1000, [0; 5])}" == "no errors seen (under 2.73e-7)"
+  expect "{reading_of(1000, [0; 5])}" == "no errors seen (under 2.94e-7)"
   expect "{Reading.beyond_measurement}" == "beyond measurement"
   expect "{Reading.too_few_packets}" == "too few packets"
 }

@@ -108,10 +108,10 @@ pub fn Tally.reading(self) -> Reading {
   claim if @checks() >= 32 and 100 * @failed[0] >= 75 * @checks() { result is :beyond_measurement }
   claim if result is :beyond_measurement { 100 * @failed[0] >= 40 * @checks() }
   claim if result is :measured(found) {
-    identical(found, fit.estimate(evidence.usable(@evidence())))
+    identical(found, fit.estimate(evidence.usable(@evidence()), @packets))
   }
 
-  reading.from_evidence(@evidence())
+  reading.from_evidence(@evidence(), @packets)
 }
 
 // Whether no check has failed.

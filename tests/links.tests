@@ -1,6 +1,6 @@
 // Sends real packets over simulated links, and compares the readings with the truth.
 
-import eec { Code, Reading, Tally }
+import eec { Code, PayloadSize, Reading, Tally }
 import random
 import ../demo/link
 
@@ -31,9 +31,18 @@ test "the bounds hold the true rate at least 95 times in 100" {
 }
 
 test "many packets give a steady reading, at any rate that can be measured" {
-  (error_rate, packets) = each((1e-5, 20_000), (1e-4, 2000), (1e-3, 300), (0.02, 300), (0.25, 300))
+  // The upper bound is the farther one, since these counts could also hide a fade.
+  (error_rate, packets, most) = each(
+    (1e-5, 20_000, 2.1),
+    (1e-4, 2000, 1.7),
+    (1e-3, 300, 1.8),
+    (0.02, 300, 1.4),
+    (0.25, 300, 1.6),
+  )
+
   :measured(found) = read_noisy_link(Code(1500, 1), packets, error_rate, 1) else panic("no rate")
-  expect 0.85 * error_rate < found.low < error_rate < found.high < 1.15 * error_rate
+  expect 0.85 * error_rate < found.low < error_rate < found.high < most * error_rate
+  expect found.rate < 1.05 * error_rate
 }
 
 test "pure noise is beyond measurement" {
@@ -75,11 +84,16 @@ test "so is one with any payload size and seed" (payload_size: TestedSize, seed:
 }
 
 // Returns the reading, and the share of the bits that were really flipped.
-fn read_damaged(packets: Int, damage: fn(Int, edit [u8]) -> Int) -> (Reading, F64) {
-  code = Code(1500, 1)
-  var tally = Tally(1500), flips = 0
+fn read_damaged(
+  packets: Int,
+  damage: fn(Int, edit [u8]) -> Int,
+  payload_size: PayloadSize = 1500,
+) -> (Reading, F64) {
+  code = Code(payload_size, 1)
+  sent = code.encode(List.filled(payload_size, u8(0)))
+  var tally = Tally(payload_size), flips = 0
   for index in 0..packets {
-    var packet = code.encode([0; 1500])
+    var packet = copy sent
     flips += damage(index, edit packet)
     tally.add(code.inspect(packet))
   }
@@ -96,6 +110,53 @@ test "a link that fades or drops out is called uneven, and its mean rate is with
 
   expect reading is :uneven(found) and found.low <= truth <= found.high
   expect reading is :uneven(found) and truth / 3.0 < found.rate < 1.5 * truth
+}
+
+test "the bounds hold the mean rate 95 times in 100, even if a fade is too slight to show" {
+  set_time_limit(120s)
+  (payload_size, packets, usual, faded_packets, worst) = each(
+    (1500, 1000, 1e-3, 1, 0.5),
+    (1500, 300, 1e-4, 1, 0.01),
+    (1500, 40, 1e-3, 4, 0.01),
+    (1500, 40, 0.02, 3, 0.5),
+    (1500, 2, 1e-9, 1, 0.01),
+    (1500, 2, 0.02, 1, 0.5),
+    (256, 100, 1e-3, 1, 0.1),
+    (64, 300, 1e-4, 1, 0.5),
+    (8, 100, 1e-9, 1, 0.5),
+  )
+
+  var rng = random.new(1), held = 0, measured = 0
+  for _ in 0..60 {
+    (reading, truth) = read_damaged(packets, (index, edit packet) => {
+      link.add_noise(edit rng, edit packet, if index < faded_packets { worst } else { usual })
+    }, payload_size)
+
+    if reading is :measured(_) { measured += 1 }
+    if reading is :measured(found) | :uneven(found) and found.low <= truth <= found.high {
+      held += 1
+    }
+  }
+
+  expect held >= 57
+
+  // Otherwise this would only try the wide bounds of an uneven reading.
+  expect measured >= 30
+}
+
+// Short bursts often fall below the lower bound, so the link looks worse than it is. Long ones
+// seldom reach the trailer, so the smallest groups see only half of their share of the flips.
+test "bursts that are too few to show stay under the upper bound, or if long, under twice that" {
+  (packets, burst_size, most) = each((50, 2, 1.0), (300, 2, 1.0), (5, 150, 2.0), (1, 500, 2.0))
+  var rng = random.new(1)
+  for _ in 0..40 {
+    (reading, truth) = read_damaged(packets, (_, edit packet) => {
+      start = rng.below(packet.size - burst_size + 1)
+      link.add_noise(edit rng, edit packet[start..start + burst_size], 0.5)
+    })
+
+    expect reading is :measured(found) | :uneven(found) and truth <= most * found.high
+  }
 }
 
 // A burst's flips land in different groups, and so cancel less often than independent ones would.
