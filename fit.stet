@@ -71,19 +71,44 @@ pub fn agree(sizes: [Evidence]) -> Bool {
 // Heavy damage in a few packets makes every size read too low, and the large ones most of all. So
 // the rate comes from as many of the smallest as agree, and the bounds don't assume any one rate.
 pub fn estimate_uneven(sizes: [Evidence]) -> Estimate {
-  var trusted = evidence.usable(sizes)
-  while trusted.size > 1 and not agree(trusted) { trusted = trusted[..trusted.size - 1] }
+  require sizes.size > 0
+
+  claim is_uneven_estimate(result, sizes, trusted_rate(evidence.usable(sizes)))
 
   // The trusted sizes may have missed the damage, so no size's failures are left unexplained.
   low = least_rate(sizes)
-  var rate = max(best_rate(trusted), low)
-  for size in sizes { rate = max(rate, failure_bound(size, 0.0) / size.group_bits) }
+  var rate = trusted_rate(evidence.usable(sizes))
+  if low > rate { rate = low }
+  for size in sizes {
+    least = least_likely_rate(size)
+    if least > rate { rate = least }
+  }
 
   // A check fails at least as often as one bit is flipped, so long as that's under half the time.
   // A size that clearly fails more than half the time shows that it isn't, as on an inverted link.
   is_past_noise = sizes.any(size => failure_bound(size, 0.0) > 0.55)
   high = if is_past_noise { 1.0 } else { max(failure_bound(sizes[0], 1.0), rate) }
   Estimate { rate, low, high }
+}
+
+// `fitted` is the rate from the usable sizes alone. The others can't lower it. They can raise it,
+// but to no more than one flip for each failed check, counted over all sizes or over any one.
+pub spec fn is_uneven_estimate(found: Estimate, sizes: [Evidence], fitted: F64) -> Bool {
+  failed = sizes.sum(size => F64(size.failed))
+  bits = sizes.sum(size => F64(size.checks) * size.group_bits)
+  is_shown_by_a_size = any size in sizes {
+    found.rate <= F64(size.failed) / F64(size.checks) / size.group_bits
+  }
+
+  identical(found.rate, fitted)
+    or (found.rate > fitted and (found.rate == failed / bits or is_shown_by_a_size))
+}
+
+// The rate that's given by as many of the smallest usable sizes as agree.
+pub fn trusted_rate(usable: [Evidence]) -> F64 {
+  var trusted = usable
+  while trusted.size > 1 and not agree(trusted) { trusted = trusted[..trusted.size - 1] }
+  best_rate(trusted)
 }
 
 // A link with a usual error rate, on which some share of the packets get more flips on top of that.
@@ -181,13 +206,13 @@ fn log_ratio(count: Size, expected: F64, surplus: F64) -> F64 {
 
 // However the flips fall, each failed check has at least one.
 fn least_rate(sizes: [Evidence]) -> F64 {
-  var failed = 0.0, bits = 0.0
-  for size in sizes {
-    failed += F64(size.failed)
-    bits += F64(size.checks) * size.group_bits
-  }
+  sizes.sum(size => F64(size.failed)) / sizes.sum(size => F64(size.checks) * size.group_bits)
+}
 
-  failed / bits
+// The same for one size, less what might be bad luck in where the flips fell.
+fn least_likely_rate(size: Evidence) -> F64 {
+  seen = F64(size.failed) / F64(size.checks) / size.group_bits
+  min(failure_bound(size, 0.0) / size.group_bits, seen)
 }
 
 // The misfit levels off wherever a size saturates, and can have more than one dip. So this scans

@@ -35,8 +35,13 @@ pub fn from_evidence(sizes: [Evidence], packets: Size) -> Reading {
   }
 
   claim if result is :beyond_measurement { 100 * sizes[0].failed >= 40 * sizes[0].checks }
+  claim if result is :too_few_packets { sizes.is_empty() or sizes.any(size => size.checks < 32) }
   claim if result is :measured(found) {
     identical(found, fit.estimate(evidence.usable(sizes), packets))
+  }
+
+  claim if result is :uneven(found) {
+    fit.is_uneven_estimate(found, sizes, fit.trusted_rate(evidence.usable(sizes)))
   }
 
   if sizes.all(size => size.checks == 0) { return :too_few_packets }

@@ -107,8 +107,13 @@ pub fn Tally.reading(self) -> Reading {
 
   claim if @checks() >= 32 and 100 * @failed[0] >= 75 * @checks() { result is :beyond_measurement }
   claim if result is :beyond_measurement { 100 * @failed[0] >= 40 * @checks() }
+  claim if result is :too_few_packets { @checks() < 32 }
   claim if result is :measured(found) {
     identical(found, fit.estimate(evidence.usable(@evidence()), @packets))
+  }
+
+  claim if result is :uneven(found) {
+    fit.is_uneven_estimate(found, @evidence(), fit.trusted_rate(evidence.usable(@evidence())))
   }
 
   reading.from_evidence(@evidence(), @packets)
