@@ -13,31 +13,40 @@ const max_checks_per_level = 32
 const max_overhead_percent = 4
 
 pub type LevelCount = Int where 2 <= it <= max_levels
-pub type ChecksPerLevel = Int where 1 <= it <= max_checks_per_level
+
+// This is a power of two, so that a word folds evenly into one bit for each check.
+pub type ChecksPerLevel = Int
+  where 1 <= it <= max_checks_per_level and it is 1 | 2 | 4 | 8 | 16 | 32
 
 pub type Layout {
   pub readonly payload_size: PayloadSize,
   pub readonly levels: LevelCount,
-
-  // This is a power of two, so that a word folds evenly into one bit for each check.
   pub readonly checks_per_level: ChecksPerLevel,
 }
+  // A payload size has only one layout.
+  claim @checks_per_level == checks_for(@payload_size)
+  claim @levels == levels_for(@payload_size, @checks_per_level)
 
-// Gives each level as many checks as the overhead allows, and at least one.
 pub fn Layout.new(payload_size: PayloadSize) -> Layout {
   claim result.payload_size == payload_size
   claim result.trailer_size() == 1 or 100 * result.trailer_size() <= 4 * payload_size
 
+  checks_per_level = checks_for(payload_size)
+  Layout { payload_size, levels: levels_for(payload_size, checks_per_level), checks_per_level }
+}
+
+// Gives each level as many checks as the overhead allows, and at least one.
+fn checks_for(payload_size: PayloadSize) -> ChecksPerLevel {
   for checks in [32, 16, 8, 4, 2] {
-    layout = Layout.with_checks(payload_size, checks)
-    if layout.trailer_size() * 100 <= payload_size * max_overhead_percent { return layout }
+    trailer_size = bytes_for(levels_for(payload_size, checks) * checks)
+    if trailer_size * 100 <= payload_size * max_overhead_percent { return checks }
   }
 
-  Layout.with_checks(payload_size, 1)
+  1
 }
 
 // The largest sample is the last one that takes no more than half of the payload.
-fn Layout.with_checks(payload_size: PayloadSize, checks_per_level: ChecksPerLevel) -> Layout {
+fn levels_for(payload_size: PayloadSize, checks_per_level: ChecksPerLevel) -> LevelCount {
   bits_per_check = 8 * payload_size / checks_per_level
   var levels: LevelCount = 2, next_sample = 4
   while levels < max_levels and 2 * next_sample <= bits_per_check {
@@ -45,11 +54,17 @@ fn Layout.with_checks(payload_size: PayloadSize, checks_per_level: ChecksPerLeve
     next_sample *= 4
   }
 
-  Layout { payload_size, levels, checks_per_level }
+  levels
 }
 
+fn bytes_for(bits: Size) -> Size { (bits + 7) / 8 }
+
 // The bytes that follow the payload.
-pub fn Layout.trailer_size(self) -> Size { (@levels * @checks_per_level + 7) / 8 }
+pub fn Layout.trailer_size(self) -> Size {
+  claim 0 <= 8 * result - @levels * @checks_per_level < 8
+
+  bytes_for(@levels * @checks_per_level)
+}
 
 pub fn Layout.packet_size(self) -> Size { @payload_size + @trailer_size() }
 

@@ -30,3 +30,10 @@ pub fn order_is_ignored(a: Tally, b: Tally) -> Bool {
   b_first.add(a)
   a_first == b_first
 }
+
+// One tower can send its tally to the other, which gets the same tally.
+pub fn a_rebuilt_tally_is_the_same(tally: Tally) -> Bool {
+  claim succeeds and result
+
+  Tally.from_counts(tally.layout.payload_size, tally.packets, tally.counts()) == tally
+}

@@ -32,11 +32,13 @@ pub type Tally {
   // By level, from the smallest groups up. The levels that the layout doesn't have stay at 0.
   pub readonly failed: [Int; max_levels],
 }
+  claim every level in 0..max_levels { 0 <= @failed[level] <= @packets * @layout.checks_per_level }
+  claim every level in @layout.levels..max_levels { @failed[level] == 0 }
 
 Tally is Equal
 
 pub fn Tally.new(payload_size: PayloadSize) -> Tally {
-  claim result.packets == 0 and result.is_clean()
+  claim result.layout.payload_size == payload_size and result.packets == 0 and result.is_clean()
 
   Tally { layout: Layout(payload_size), packets: 0, failed: [0; max_levels] }
 }
@@ -44,6 +46,17 @@ pub fn Tally.new(payload_size: PayloadSize) -> Tally {
 // Rebuilds a tally from its `packets` and `counts()`, such as those that the far end has sent.
 pub fn Tally.from_counts(payload_size: PayloadSize, packets: Int, counts: [Int]) -> Tally
     fails TallyError {
+  spec shape = Layout(payload_size)
+
+  claim succeeds
+    == (0 <= packets <= max_packets
+      and counts.size == shape.levels
+      and every count in counts { 0 <= count <= packets * shape.checks_per_level })
+
+  claim if succeeds {
+    result.layout == shape and result.packets == packets and result.counts() == counts
+  }
+
   layout = Layout(payload_size)
   if packets > max_packets { fail :too_many_packets }
   if packets < 0 or counts.size != layout.levels { fail :impossible_counts }
@@ -69,7 +82,9 @@ pub fn compare_trailers(layout: Layout, expected: [u8], received: [u8]) -> Tally
 
 // Adds another batch of packets. They may have had a different seed.
 pub fn Tally.add(edit self, other: Tally) fails TallyError {
-  claim fails == (old @layout != other.layout or old @packets + other.packets > max_packets)
+  claim fails
+    == (old @layout.payload_size != other.layout.payload_size
+      or old @packets + other.packets > max_packets)
   claim if fails { self == old self }
   claim if succeeds {
     @layout == old @layout and @packets == old @packets + other.packets
@@ -94,6 +109,13 @@ pub fn Tally.checks(self) -> Size { @packets * @layout.checks_per_level }
 
 // What each group size showed, smallest first.
 pub fn Tally.evidence(self) -> List<Evidence> {
+  claim result.size == @layout.levels
+  claim every level, size in result {
+    size.failed == @failed[level]
+      and size.checks == @packets * @layout.checks_per_level
+      and identical(size.group_bits, @layout.group_bits(level))
+  }
+
   List.filled_by(@layout.levels, level => {
     Evidence { group_bits: @layout.group_bits(level), checks: @checks(), failed: @failed[level] }
   })

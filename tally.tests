@@ -31,3 +31,15 @@ test "counts that no packets could give are refused" {
   expect Tally.from_counts(1500, -1, [0; 5]) fails :impossible_counts
   expect Tally.from_counts(1500, max_packets + 1, [0; 5]) fails :too_many_packets
 }
+
+test "a tally that's rebuilt from its counts is the same tally" (
+  payload_size: PayloadSize,
+  packets: PacketCount,
+  draws: [Size; max_levels],
+) {
+  layout = Layout(payload_size)
+  counts = draws[..layout.levels].map(draw => draw % (packets * layout.checks_per_level + 1))
+  tally = Tally.from_counts(payload_size, packets, counts)
+  expect tally.counts() == counts
+  expect Tally.from_counts(payload_size, tally.packets, tally.counts()) == tally
+}

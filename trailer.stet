@@ -24,6 +24,8 @@ pub fn pack(layout: Layout, parities: Parities) -> Buffer {
 
 // Counts the checks of one level on which two trailers disagree.
 pub fn count_differences(a: [u8], b: [u8], checks: ChecksPerLevel, level: Size) -> Int {
+  claim 0 <= result <= checks
+
   (checks_at(a, checks, level) ^ checks_at(b, checks, level)).count_ones()
 }
 
