@@ -8,6 +8,8 @@
 // and letting masks pick one stripe at each position. The payload is read once, and each later pass
 // reads a quarter as much as the last, so the time doesn't depend on the number of levels.
 
+part proofs/words
+
 import random
 import ./layout { ChecksPerLevel, Layout, max_levels }
 
@@ -30,6 +32,8 @@ pub type Sampler {
   // bits that go on to the next sample.
   masks: List<u64>,
 }
+  claim @turns.size == @layout.payload_size / 8
+  claim @masks.size == masks_start(@layout, 0)
 
 // The order of the draws is part of the format, since both ends of a link have to make the same.
 pub fn Sampler.new(layout: Layout, seed: u64) -> Sampler {
@@ -38,6 +42,8 @@ pub fn Sampler.new(layout: Layout, seed: u64) -> Sampler {
   var rng = random.new(seed), turns = List<u8>(), masks = List<u64>()
   for _ in 0..layout.payload_size / 8 { turns.push(u8(rng.below(64))) }
   for level in reverse 1..layout.levels {
+    invariant masks.size == masks_start(layout, level - 1)
+
     masks.append(draw_masks(edit rng, layout.sample_bits(level), layout.sample_bits(level - 1)))
   }
 
@@ -45,6 +51,8 @@ pub fn Sampler.new(layout: Layout, seed: u64) -> Sampler {
 }
 
 fn draw_masks(edit rng: random.Rng, source_bits: Size, sample_bits: Size) -> List<u64> {
+  claim result.size == words_for(source_bits)
+
   stripe_bits = 64 * words_for(sample_bits)
   var masks = List.filled(words_for(source_bits), u64(0))
   for position in 0..sample_bits {
@@ -61,29 +69,56 @@ fn words_for(bits: Size) -> Size { (bits + 63) / 64 }
 pub fn Sampler.parities(self, payload: [u8]) -> Parities {
   require payload.size == @layout.payload_size
 
-  sample_words = words_for(@layout.sample_bits(@layout.levels - 2))
-  if sample_words <= stack_words {
+  claim every level in 0..@layout.levels { result[level] == @word_parities(payload, level) }
+
+  size = words_for(@layout.sample_bits(@layout.levels - 2))
+  if size <= stack_words {
     var sample = [u64(0); stack_words]
-    return @sift(payload, edit sample[..sample_words])
+    return @sift(payload, edit sample[..size])
   }
 
-  var sample = List.filled(sample_words, u64(0))
+  var sample = List.filled(size, u64(0))
   @sift(payload, edit sample)
 }
 
 // A level covers what one sample has and the next lacks, so its parities are the XOR of theirs.
 simd fn Sampler.sift(self, payload: [u8], edit sample: [u64]) -> Parities {
+  proved require payload.size == @layout.payload_size
+  proved require sample.size == sample_words(@layout, @layout.levels - 2)
+  proved require every word in sample { word == 0 }
+
+  claim every level in 0..@layout.levels { result[level] == @word_parities(payload, level) }
+
   checks = @layout.checks_per_level
   var parities = [u32(0); max_levels], masks_used = words_for(8 * payload.size), size = sample.size
   var larger = sample_payload(payload, @turns, @masks[..masks_used], edit sample)
   for level in reverse 2..@layout.levels {
+    invariant size == sample_words(@layout, level - 2) and size <= sample.size
+    invariant masks_used == masks_start(@layout, level - 2)
+    invariant is_stacked(sample[..size], @sampled(payload, level - 2))
+    invariant larger == xor_all(@sampled(payload, level - 1))
+    invariant every done in level..@layout.levels {
+      parities[done] == @word_parities(payload, done)
+    }
+
+    proof sizes_shrink(@layout, level - 1)
+    spec before = sample[..size]
     total = thin(edit sample[..size], @masks[masks_used..masks_used + size])
+    proof stack_keeps_total(before, @sampled(payload, level - 1))
+    proof thinning_picks(
+      before,
+      @masks_of(level - 1),
+      @sampled(payload, level - 1),
+      sample[..(size + 3) / 4],
+    )
     parities[level] = fold(larger ^ total, checks)
     larger = total
     masks_used += size
     size = (size + 3) / 4
   }
 
+  proof sizes_shrink(@layout, 0)
+  proof stack_keeps_total(sample[..size], @sampled(payload, 0))
   parities[1] = fold(larger ^ sample[0], checks)
   parities[0] = fold(sample[0], checks)
   parities
@@ -92,28 +127,71 @@ simd fn Sampler.sift(self, payload: [u8], edit sample: [u64]) -> Parities {
 // Draws the largest sample, which has to start as zeros. Returns the XOR of all the rotated words.
 inline fn sample_payload(payload: [u8], turns: [u8], masks: [u64], edit sample: [u64]) -> u64 {
   require turns.size == payload.size / 8, masks.size >= turns.size, sample.size.is_power_of_two()
+  proved require masks.size == words_for(8 * payload.size) > 0, every word in sample { word == 0 }
+
+  spec rotated = rotated_words(payload, turns)
+  spec picked = pick(rotated, masks)
+
+  claim result == xor_all(rotated) and is_stacked(sample, picked)
 
   last_slot = sample.size - 1
   var total: u64 = 0, at: Size = 0
   if sample.size >= row {
     var totals = [u64(0); row]
     while at + row <= turns.size {
+      invariant at % row == 0 and at <= turns.size
+      invariant xor_row(totals) == xor_range(rotated, 0, at)
+      invariant is_stacked_to(sample, picked, at)
+
+      spec before = sample
       var words = [u64(0); row]
       edit slots = sample[at & last_slot..(at & last_slot) + row]
       for k in 0..row {
+        invariant every done in 0..k { words[done] == rotated[at + done] }
+
         words[k] = payload.load_le64(8 * (at + k)).rotate_left(turns[at + k])
       }
 
-      for k in 0..row { totals[k] ^= words[k] }
-      for k in 0..row { words[k] &= masks[at + k] }
-      for k in 0..row { slots[k] ^= words[k] }
+      for k in 0..row {
+        invariant xor_row(totals) == xor_range(rotated, 0, at + k)
+
+        proof row_changes(totals, k, words[k])
+        totals[k] ^= words[k]
+      }
+
+      for k in 0..row {
+        invariant every j in 0..row {
+          words[j] == if j < k { picked[at + j] } else { rotated[at + j] }
+        }
+
+        words[k] &= masks[at + k]
+      }
+
+      for k in 0..row {
+        invariant every j in 0..row {
+          slots[j] == before[(at & last_slot) + j] ^ (if j < k { words[j] } else { 0 })
+        }
+
+        slots[k] ^= words[k]
+      }
+
+      prove every k in 0..row { words[k] == picked[at + k] }
+      proof row_is_stacked(before, sample, picked, at)
       at += row
     }
 
-    for k in 0..row { total ^= totals[k] }
+    for k in 0..row {
+      invariant total == xor_range(totals, 0, k)
+
+      total ^= totals[k]
+    }
+
+    prove total == xor_row(totals) by { unfold xor_range(totals, 0, row) 9 }
   }
 
   for index in at..turns.size {
+    invariant total == xor_range(rotated, 0, index) and is_stacked_to(sample, picked, index)
+
     word = payload.load_le64(8 * index).rotate_left(turns[index])
     total ^= word
     sample[index & last_slot] ^= word & masks[index]
@@ -133,12 +211,15 @@ inline fn sample_payload(payload: [u8], turns: [u8], masks: [u64], edit sample: 
 inline fn thin(edit sample: [u64], masks: [u64]) -> u64 {
   require masks.size == sample.size, sample.size.is_power_of_two()
 
+  claim result == xor_all(old sample)
+  claim is_thinned(sample[..(sample.size + 3) / 4], old sample, masks)
+
   var total: u64 = 0
   if sample.size < 4 {
     var picked: u64 = 0
     for index, word in sample {
       total ^= word
-      picked |= word & masks[index]
+      picked ^= word & masks[index]
     }
 
     sample[0] = picked
@@ -147,16 +228,21 @@ inline fn thin(edit sample: [u64], masks: [u64]) -> u64 {
 
   quarter = sample.size / 4
   for slot in 0..quarter {
+    invariant every done in 0..slot { sample[done] == thinned_word(old sample, masks, done) }
+    invariant every left in slot..sample.size { sample[left] == (old sample)[left] }
+    invariant total == xor_stripes(old sample, quarter, slot)
+
     var picked: u64 = 0
     for stripe in 0..4 {
       word = sample[slot + stripe * quarter]
       total ^= word
-      picked |= word & masks[slot + stripe * quarter]
+      picked ^= word & masks[slot + stripe * quarter]
     }
 
     sample[slot] = picked
   }
 
+  proof stripes_cover(old sample, quarter)
   total
 }
 
