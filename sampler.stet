@@ -8,9 +8,10 @@
 // and letting masks pick one stripe at each position. The payload is read once, and each later pass
 // reads a quarter as much as the last, so the time doesn't depend on the number of levels.
 
-part proofs/words
+part proofs/bits, proofs/words
 
 import random
+import ./groups { Group, is_odd, is_set }
 import ./layout { ChecksPerLevel, Layout, max_levels }
 
 // The words that are handled side by side.
@@ -66,11 +67,48 @@ fn draw_masks(edit rng: random.Rng, source_bits: Size, sample_bits: Size) -> Lis
 
 fn words_for(bits: Size) -> Size { (bits + 63) / 64 }
 
+// The plain version, which follows one bit of the payload to its group.
+pub spec fn Sampler.group_of(self, bit: Int) -> Group {
+  require 0 <= bit
+
+  claim 0 <= result.level < @layout.levels and 0 <= result.check < @layout.checks_per_level
+
+  word = bit / 64
+  place = (bit + (@turns.get(word) else 0)) % 64
+  Group {
+    level: @level_of(word, place, @layout.levels - 1),
+    check: place % @layout.checks_per_level,
+  }
+}
+
+// A bit that's in this level's sample goes on to smaller ones until a mask leaves it out.
+spec fn Sampler.level_of(self, word: Int, place: Int, level: Int) -> Int {
+  require 0 <= word, 0 <= level < @layout.levels
+
+  claim 0 <= result <= level
+
+  if level == 0 { return 0 }
+  masks = @masks_of(level)
+  if has_bit(masks[word % masks.size], place) { @level_of(word, place, level - 1) } else { level }
+}
+
+// How many of a group's bits are set, among the first `bits` of a payload.
+pub spec fn Sampler.ones_in(self, group: Group, payload: [u8], bits: Int) -> Int {
+  range_list(0, bits).count(bit => is_set(payload, bit) and @group_of(bit) == group)
+}
+
 pub fn Sampler.parities(self, payload: [u8]) -> Parities {
   require payload.size == @layout.payload_size
 
-  claim every level in 0..@layout.levels { result[level] == @word_parities(payload, level) }
+  claim every level in 0..@layout.levels { result[level] >> (@layout.checks_per_level - 1) <= 1 }
+  claim every level in 0..@layout.levels {
+    every check in 0..@layout.checks_per_level {
+      has_bit32(result[level], check)
+        == is_odd(@ones_in(Group { level, check }, payload, 8 * payload.size))
+    }
+  }
 
+  proof words_give_plain_parities(self, payload)
   size = words_for(@layout.sample_bits(@layout.levels - 2))
   if size <= stack_words {
     var sample = [u64(0); stack_words]
@@ -248,8 +286,14 @@ inline fn thin(edit sample: [u64], masks: [u64]) -> u64 {
 
 // XORs together the bits of a word that belong to each check.
 inline fn fold(word: u64, checks: ChecksPerLevel) -> u32 {
+  claim result == folded_to(word, checks)
+
   var folded = u32.wrap(word) ^ u32(word >> 32), width = 32
   while width > checks {
+    invariant width is 1 | 2 | 4 | 8 | 16 | 32
+      and width >= checks
+      and folded == folded_to(word, width)
+
     width /= 2
     folded = (folded ^ (folded >> width)) & ((u32(1) << width) - 1)
   }

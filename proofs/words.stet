@@ -71,7 +71,25 @@ spec fn Sampler.word_parities(self, payload: [u8], level: Int) -> u32 {
   require payload.size == @layout.payload_size, 0 <= level < @layout.levels
 
   smaller: u64 = if level == 0 { 0 } else { xor_all(@sampled(payload, level - 1)) }
-  fold(xor_all(@sampled(payload, level)) ^ smaller, @layout.checks_per_level)
+  folded_to(xor_all(@sampled(payload, level)) ^ smaller, @layout.checks_per_level)
+}
+
+spec fn folded_to(word: u64, checks: Int) -> u32 {
+  opaque
+
+  to_32 = u32.wrap(word) ^ u32.wrap(word >> 32)
+  to_16 = (to_32 ^ (to_32 >> 16)) & 0xffff
+  to_8 = (to_16 ^ (to_16 >> 8)) & 0xff
+  to_4 = (to_8 ^ (to_8 >> 4)) & 0xf
+  to_2 = (to_4 ^ (to_4 >> 2)) & 3
+  match checks {
+    32 => to_32
+    16 => to_16
+    8 => to_8
+    4 => to_4
+    2 => to_2
+    else => (to_2 ^ (to_2 >> 1)) & 1
+  }
 }
 
 spec fn xor_range(words: [u64], from: Int, to: Int) -> u64 {
