@@ -5,11 +5,14 @@ pub module
 
 import ./evidence
 import ./fit
+import ./groups { is_odd, is_set }
 import ./layout
 import ./reading
 import ./sampler { Sampler }
 import ./tally
 import ./trailer
+
+pub type Group = groups.Group
 
 pub type Reading = reading.Reading
 pub type Estimate = fit.Estimate
@@ -72,30 +75,88 @@ pub fn Code.stamp(self, edit packet: [u8]) fails WrongSize {
   check_size(packet, @packet_size())
   checks = @trailer_for(packet[..@payload_size()])
   packet[@payload_size()..].copy_from(checks[..@sampler.layout.trailer_size()])
+  proof trailer_follows_payload(self, packet)
 }
 
 // Returns the tally of one received packet.
 pub fn Code.inspect(self, packet: [u8]) -> Tally fails WrongSize {
   claim fails == (packet.size != @packet_size())
-  claim if succeeds { result.packets == 1 and result.layout == @sampler.layout }
+  claim if succeeds { result.packets == 1 and result.layout == @layout() }
   claim if succeeds and @is_intact(packet) { result.is_clean() }
+  claim if succeeds {
+    every level in 0..@layout().levels {
+      result.failed[level] == range_list(0, @layout().checks_per_level)
+        .count(check => @fails_check(packet, level, check))
+    }
+  }
 
   check_size(packet, @packet_size())
   expected = @trailer_for(packet[..@payload_size()])
+  proof trailer_follows_payload(self, packet)
   tally.compare_trailers(@sampler.layout, expected, packet[@payload_size()..])
 }
 
-// Whether a packet ends with just the trailer that its payload calls for.
-spec fn Code.is_intact(self, packet: [u8]) -> Bool {
-  packet.size == @packet_size()
-    and packet[@payload_size()..]
-      == @trailer_for(packet[..@payload_size()])[..@sampler.layout.trailer_size()]
+pub spec fn Code.layout(self) -> Layout { @sampler.layout }
+
+// The group that the seed dealt a bit of the payload into.
+pub spec fn Code.group_of(self, bit: Int) -> Group {
+  require 0 <= bit
+
+  @sampler.group_of(bit)
+}
+
+// Which bit of a packet holds a check.
+pub spec fn Code.check_bit(self, level: Int, check: Int) -> Int {
+  8 * @payload_size() + trailer.bit_for(@layout().checks_per_level, level, check)
+}
+
+// What a check's bit should be: the parity of its group, and inverted for every other check.
+pub spec fn Code.expected_bit(self, payload: [u8], level: Int, check: Int) -> Bool {
+  ones = @sampler.ones_in(Group { level, check }, payload, 8 * payload.size)
+  is_odd(ones) != trailer.is_inverted(@check_bit(level, check))
+}
+
+pub spec fn Code.fails_check(self, packet: [u8], level: Int, check: Int) -> Bool {
+  require packet.size == @packet_size()
+
+  is_set(packet, @check_bit(level, check)) != @expected_bit(packet[..@payload_size()], level, check)
+}
+
+// Whether a packet has just the checks that its payload calls for.
+pub spec fn Code.is_intact(self, packet: [u8]) -> Bool {
+  packet.size == @packet_size() and every level in 0..@layout().levels {
+    every check in 0..@layout().checks_per_level { not @fails_check(packet, level, check) }
+  }
 }
 
 fn Code.trailer_for(self, payload: [u8]) -> trailer.Buffer {
+  require payload.size == @payload_size()
+
+  claim every level in 0..@layout().levels {
+    every check in 0..@layout().checks_per_level {
+      is_set(result, trailer.bit_for(@layout().checks_per_level, level, check))
+        == @expected_bit(payload, level, check)
+    }
+  }
+
   trailer.pack(@sampler.layout, @sampler.parities(payload))
 }
 
 fn check_size(bytes: [u8], expected: Size) fails WrongSize {
   if bytes.size != expected { fail WrongSize { expected, actual: bytes.size } }
+}
+
+proof fn trailer_follows_payload(code: Code, packet: [u8]) {
+  require packet.size == code.packet_size()
+
+  spec checks = code.layout().checks_per_level
+
+  claim every level in 0..code.layout().levels {
+    every check in 0..checks {
+      bit = trailer.bit_for(checks, level, check)
+      bit < 8 * code.layout().trailer_size()
+        and is_set(packet[code.payload_size()..], bit)
+          == is_set(packet, code.check_bit(level, check))
+    }
+  }
 }

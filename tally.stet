@@ -72,6 +72,15 @@ pub fn Tally.from_counts(payload_size: PayloadSize, packets: Int, counts: [Int])
 
 // The tally of one packet, from the trailer that its payload calls for and the one that it has.
 pub fn compare_trailers(layout: Layout, expected: [u8], received: [u8]) -> Tally {
+  spec checks = layout.checks_per_level
+
+  proved require min(expected.size, received.size) >= layout.trailer_size()
+
+  claim result.layout == layout and result.packets == 1
+  claim every level in 0..layout.levels {
+    result.failed[level] == trailer.differences(expected, received, checks, level)
+  }
+
   var failed = [0; max_levels]
   for level in 0..layout.levels {
     failed[level] = trailer.count_differences(expected, received, layout.checks_per_level, level)

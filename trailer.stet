@@ -1,6 +1,9 @@
 // The bytes after a payload. They hold each level's checks in turn, starting with the smallest
 // groups and with the low bit of the first byte. Any bits left over in the last byte mean nothing.
 
+part proofs/trailer
+
+import ./groups { is_set }
 import ./layout { ChecksPerLevel, Layout, max_levels }
 import ./sampler { Parities }
 
@@ -11,26 +14,97 @@ const inverted: u8 = 0b0101_0101
 // Room for the longest trailer.
 pub type Buffer = [u8; 4 * max_levels]
 
+// Which bit of a trailer holds a check.
+pub spec fn bit_for(checks: Int, level: Int, check: Int) -> Int { level * checks + check }
+
+pub spec fn is_inverted(bit: Int) -> Bool { bit % 2 == 0 }
+
 pub fn pack(layout: Layout, parities: Parities) -> Buffer {
+  spec checks = layout.checks_per_level
+
+  proved require every level in 0..layout.levels { parities[level] >> (checks - 1) <= 1 }
+
+  claim every level in 0..layout.levels {
+    every check in 0..checks {
+      bit = bit_for(checks, level, check)
+      is_set(result, bit) == (has_bit32(parities[level], check) != is_inverted(bit))
+    }
+  }
+
+  proof starts_inverted()
   var bytes = [inverted; 4 * max_levels]
   for level in 0..layout.levels {
+    invariant every bit in level * checks..32 * max_levels {
+      is_set(bytes, bit) == is_inverted(bit)
+    }
+
+    invariant every done in 0..level {
+      every check in 0..checks {
+        bit = bit_for(checks, done, check)
+        is_set(bytes, bit) == (has_bit32(parities[done], check) != is_inverted(bit))
+      }
+    }
+
     first_bit = level * layout.checks_per_level
-    at = first_bit / 32 * 4
-    bytes.store_le32(at, bytes.load_le32(at) ^ (parities[level] << (first_bit % 32)))
+    flip_bits(edit bytes, first_bit, parities[level], proof_only(layout.checks_per_level))
   }
 
   bytes
 }
 
-// Counts the checks of one level on which two trailers disagree.
-pub fn count_differences(a: [u8], b: [u8], checks: ChecksPerLevel, level: Size) -> Int {
-  claim 0 <= result <= checks
+// Flips those of a level's bits that are set in `flips`. A level never straddles two words.
+inline fn flip_bits(
+  edit bytes: Buffer,
+  first_bit: Size,
+  flips: u32,
+  checks: ProofOnly<ChecksPerLevel>,
+) {
+  proved require first_bit < 32 * max_levels,
+    first_bit % 32 + checks <= 32,
+    flips >> (checks - 1) <= 1
 
+  claim every bit in 0..32 * max_levels {
+    is_set(bytes, bit)
+      == (is_set(old bytes, bit)
+        != (first_bit <= bit < first_bit + checks and has_bit32(flips, bit - first_bit)))
+  }
+
+  at = first_bit / 32 * 4
+  bytes.store_le32(at, bytes.load_le32(at) ^ (flips << (first_bit % 32)))
+  proof word_has_its_bits(old bytes, at)
+  proof word_has_its_bits(bytes, at)
+  proof shift_moves_bits((old bytes).load_le32(at), flips, first_bit % 32, checks)
+}
+
+// The number of a level's checks on which two trailers disagree.
+pub spec fn differences(a: [u8], b: [u8], checks: Int, level: Int) -> Int {
+  range_list(0, checks).count(check => {
+    is_set(a, bit_for(checks, level, check)) != is_set(b, bit_for(checks, level, check))
+  })
+}
+
+pub fn count_differences(a: [u8], b: [u8], checks: ChecksPerLevel, level: Size) -> Int {
+  proved require (level + 1) * checks <= 8 * min(a.size, b.size)
+
+  claim 0 <= result <= checks
+  claim result == differences(a, b, checks, level)
+
+  proof counts_differences(checks_at(a, checks, level), checks_at(b, checks, level), checks)
   (checks_at(a, checks, level) ^ checks_at(b, checks, level)).count_ones()
 }
 
 fn checks_at(bytes: [u8], checks: ChecksPerLevel, level: Size) -> u32 {
+  proved require (level + 1) * checks <= 8 * bytes.size
+
+  claim result >> (checks - 1) <= 1
+  claim every check in 0..checks {
+    has_bit32(result, check) == is_set(bytes, bit_for(checks, level, check))
+  }
+
   first_bit = level * checks
+  proof if checks == 32 { word_has_its_bits(bytes, first_bit / 8) }
+  proof if checks == 16 { half_word_has_its_bits(bytes, first_bit / 8) }
+  proof if checks < 16 { byte_has_its_bits(bytes, checks, level) }
   match checks {
     32 => bytes.load_le32(first_bit / 8)
     16 => bytes.load_le16(first_bit / 8)
