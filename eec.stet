@@ -3,6 +3,8 @@
 
 pub module
 
+must not panic
+
 import ./evidence
 import ./fit
 import ./groups { is_odd, is_set }
@@ -80,6 +82,7 @@ pub fn Code.stamp(self, edit packet: [u8]) fails WrongSize {
 
 // Returns the tally of one received packet.
 pub fn Code.inspect(self, packet: [u8]) -> Tally fails WrongSize {
+  claim terminates
   claim fails == (packet.size != @packet_size())
   claim if succeeds { result.packets == 1 and result.layout == @layout() }
   claim if succeeds and @is_intact(packet) { result.is_clean() }

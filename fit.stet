@@ -24,6 +24,10 @@ const disagreement_sigmas = 3.72
 // Enough to narrow any range of rates to the precision of an F64.
 const search_steps = 60
 
+// The scan for the best rate goes up by this ratio. That many steps get from `tiny_rate` to noise.
+const scan_ratio = 1.25
+const scan_steps = 410
+
 // Each fade that's tried needs a fit of its own, so that search stops at about three digits.
 const fade_steps = 16
 
@@ -220,15 +224,16 @@ fn least_likely_rate(size: Evidence) -> F64 {
 fn best_rate(sizes: [Evidence]) -> F64 {
   if sizes.all(size => size.failed == 0) { return 0.0 }
 
-  step = 1.25
   var best = noise_rate, least = F64.infinity(), rate = least_rate(sizes)
-  while rate < noise_rate {
+  for _ in 0..scan_steps {
+    if rate >= noise_rate { break }
+
     here = misfit(sizes, rate)
     if here < least { (best, least) = (rate, here) }
-    rate *= step
+    rate *= scan_ratio
   }
 
-  var low = best / step, high = min(best * step, noise_rate)
+  var low = best / scan_ratio, high = min(best * scan_ratio, noise_rate)
   for _ in 0..search_steps {
     third = (high - low) / 3.0
     if misfit(sizes, low + third) < misfit(sizes, high - third) {

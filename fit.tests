@@ -1,5 +1,7 @@
 fn is_close(actual: F64, expected: F64) -> Bool { (actual / expected - 1.0).abs() < 1e-5 }
 
+expect tiny_rate * scan_ratio.powi(scan_steps) >= noise_rate
+
 test "the chance of failing is that of an odd number of flips" {
   rate = each(1e-15, 1e-6, 0.01, 0.3, 0.5)
   var odd = 0.0

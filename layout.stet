@@ -26,6 +26,8 @@ pub type Layout {
   // A payload size has only one layout.
   claim @checks_per_level == checks_for(@payload_size)
   claim @levels == levels_for(@payload_size, @checks_per_level)
+  // The largest sample takes no more than half of the payload.
+  claim 2 * (@checks_per_level << (2 * (@levels - 2))) <= 8 * @payload_size
 
 pub fn Layout.new(payload_size: PayloadSize) -> Layout {
   claim result.payload_size == payload_size
@@ -47,9 +49,14 @@ fn checks_for(payload_size: PayloadSize) -> ChecksPerLevel {
 
 // The largest sample is the last one that takes no more than half of the payload.
 fn levels_for(payload_size: PayloadSize, checks_per_level: ChecksPerLevel) -> LevelCount {
+  claim result == 2 or 2 * (checks_per_level << (2 * (result - 2))) <= 8 * payload_size
+
   bits_per_check = 8 * payload_size / checks_per_level
   var levels: LevelCount = 2, next_sample = 4
   while levels < max_levels and 2 * next_sample <= bits_per_check {
+    invariant next_sample == 1 << (2 * (levels - 1))
+    invariant levels == 2 or 2 * (checks_per_level << (2 * (levels - 2))) <= 8 * payload_size
+
     levels += 1
     next_sample *= 4
   }

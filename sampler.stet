@@ -52,6 +52,8 @@ pub fn Sampler.new(layout: Layout, seed: u64) -> Sampler {
 }
 
 fn draw_masks(edit rng: random.Rng, source_bits: Size, sample_bits: Size) -> List<u64> {
+  require sample_bits <= source_bits
+
   claim result.size == words_for(source_bits)
 
   stripe_bits = 64 * words_for(sample_bits)
@@ -140,6 +142,7 @@ simd fn Sampler.sift(self, payload: [u8], edit sample: [u64]) -> Parities {
     }
 
     proof sizes_shrink(@layout, level - 1)
+    proof masks_are_in_order(@layout, 0, level - 2)
     spec before = sample[..size]
     total = thin(edit sample[..size], @masks[masks_used..masks_used + size])
     proof stack_keeps_total(before, @sampled(payload, level - 1))

@@ -132,6 +132,7 @@ pub fn Tally.evidence(self) -> List<Evidence> {
 
 // Estimates the link's bit error rate over all of these packets.
 pub fn Tally.reading(self) -> Reading {
+  claim terminates
   claim if @packets > 0 and @counts().all(count => 100 * count >= 40 * @checks()) {
     result is :beyond_measurement
   }
