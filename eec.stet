@@ -108,6 +108,10 @@ pub spec fn Code.group_of(self, bit: Int) -> Group {
   @sampler.group_of(bit)
 }
 
+pub spec fn Code.ones_in(self, group: Group, payload: [u8], bits: Int) -> Int {
+  @sampler.ones_in(group, payload, bits)
+}
+
 // Which bit of a packet holds a check.
 pub spec fn Code.check_bit(self, level: Int, check: Int) -> Int {
   8 * @payload_size() + trailer.bit_for(@layout().checks_per_level, level, check)
@@ -115,7 +119,7 @@ pub spec fn Code.check_bit(self, level: Int, check: Int) -> Int {
 
 // What a check's bit should be: the parity of its group, and inverted for every other check.
 pub spec fn Code.expected_bit(self, payload: [u8], level: Int, check: Int) -> Bool {
-  ones = @sampler.ones_in(Group { level, check }, payload, 8 * payload.size)
+  ones = @ones_in(Group { level, check }, payload, 8 * payload.size)
   is_odd(ones) != trailer.is_inverted(@check_bit(level, check))
 }
 

@@ -1,6 +1,9 @@
 // Rules about several calls. This file is only here for its proofs.
 
+part proofs/damage
+
 import ./eec { Code, Tally }
+import ./groups { Group, is_odd, is_set }
 
 pub fn undamaged_packets_are_clean(code: Code, payload: [u8]) -> Bool {
   require payload.size == code.payload_size()
@@ -8,6 +11,84 @@ pub fn undamaged_packets_are_clean(code: Code, payload: [u8]) -> Bool {
   claim succeeds and result
 
   code.inspect(code.encode(payload)).is_clean()
+}
+
+pub spec fn is_flipped(sent: [u8], received: [u8], bit: Int) -> Bool {
+  is_set(sent, bit) != is_set(received, bit)
+}
+
+// How many of a group's bits were flipped, among the first `bits` of a payload.
+pub spec fn payload_flips(code: Code, sent: [u8], received: [u8], group: Group, bits: Int) -> Int {
+  range_list(0, bits).count(bit => is_flipped(sent, received, bit) and code.group_of(bit) == group)
+}
+
+// How many of a check's bits were flipped, including its own.
+pub spec fn flips_in(code: Code, sent: [u8], received: [u8], level: Int, check: Int) -> Int {
+  payload_flips(code, sent, received, Group { level, check }, 8 * code.payload_size())
+    + Int(is_flipped(sent, received, code.check_bit(level, check)))
+}
+
+// Here and below, `sent` may be any packet from `encode` or `stamp`, which claim that it's intact.
+pub proof fn checks_with_odd_flips_fail(code: Code, sent: [u8], received: [u8]) {
+  require code.is_intact(sent), received.size == sent.size <= Size.max_items()
+
+  spec checks = range_list(0, code.layout().checks_per_level)
+
+  claim every level in 0..code.layout().levels {
+    code.inspect(received).failed[level]
+      == checks.count(check => is_odd(flips_in(code, sent, received, level, check)))
+  } by {
+    level_counts_odd_flips(code, sent, received, level)
+  }
+}
+
+pub proof fn only_the_damage_matters(code: Code, a: [u8], got_a: [u8], b: [u8], got_b: [u8]) {
+  require code.is_intact(a), code.is_intact(b)
+  require got_a.size == a.size <= Size.max_items(), got_b.size == b.size
+  require every bit in 0..8 * a.size { is_flipped(a, got_a, bit) == is_flipped(b, got_b, bit) }
+
+  claim code.inspect(got_a) == code.inspect(got_b)
+
+  checks_with_odd_flips_fail(code, a, got_a)
+  checks_with_odd_flips_fail(code, b, got_b)
+  prove every level in 0..code.layout().levels {
+    code.inspect(got_a).failed[level] == code.inspect(got_b).failed[level]
+  } by {
+    prove every check in 0..code.layout().checks_per_level {
+      flips_in(code, a, got_a, level, check) == flips_in(code, b, got_b, level, check)
+    } by {
+      same_flips_count_the_same(
+        code,
+        a,
+        got_a,
+        b,
+        got_b,
+        Group { level, check },
+        8 * code.payload_size(),
+      )
+    }
+  }
+}
+
+// No bit goes unchecked, apart from the trailer's spare ones, and none is counted twice.
+pub proof fn one_flip_fails_one_check(code: Code, sent: [u8], received: [u8], flipped: Int) {
+  require code.is_intact(sent), received.size == sent.size <= Size.max_items()
+  require 0
+    <= flipped
+    < 8 * code.payload_size() + code.layout().levels * code.layout().checks_per_level
+  require every bit in 0..8 * sent.size { is_flipped(sent, received, bit) == (bit == flipped) }
+
+  claim code.inspect(received).counts().sum() == 1
+
+  own_level = group_of_any(code, flipped).level
+  checks_with_odd_flips_fail(code, sent, received)
+  prove every level in 0..code.layout().levels {
+    code.inspect(received).failed[level] == Int(level == own_level)
+  } by {
+    only_flip_fails_its_level(code, sent, received, flipped, level)
+  }
+
+  single_one_sums_to_one(code.inspect(received).counts(), own_level)
 }
 
 // Adding a whole batch is the same as adding its parts one by one.
