@@ -91,6 +91,30 @@ pub proof fn one_flip_fails_one_check(code: Code, sent: [u8], received: [u8], fl
   single_one_sums_to_one(code.inspect(received).counts(), own_level)
 }
 
+// The tally is that of any number of copies of the packet.
+pub proof fn only_zeros_are_beyond_measurement(code: Code, zeros: [u8], tally: Tally) {
+  require zeros.size == code.packet_size() <= Size.max_items(), every byte in zeros { byte == 0 }
+  require tally.layout == code.layout()
+  require tally.packets >= if tally.layout.checks_per_level == 1 { 32 } else { 1 }
+  require every level in 0..tally.layout.levels {
+    tally.failed[level] == tally.packets * code.inspect(zeros).failed[level]
+  }
+
+  claim tally.reading() is :beyond_measurement
+
+  checks = tally.layout.checks_per_level
+  prove every level in 0..tally.layout.levels {
+    if checks == 1 {
+      level > 0 or tally.failed[0] == tally.checks()
+    } else {
+      2 * tally.failed[level] == tally.checks()
+    }
+  } by {
+    zeros_fail_inverted_checks(code, zeros, level)
+    cases checks
+  }
+}
+
 // Adding a whole batch is the same as adding its parts one by one.
 pub fn grouping_is_ignored(a: Tally, b: Tally, c: Tally) -> Bool {
   claim if succeeds { result }

@@ -146,3 +146,39 @@ proof fn single_one_sums_to_one(counts: [Int], at: Int) {
 
   prove every n in 0..counts.size + 1 { counts[..n].sum() == Int(at < n) }
 }
+
+proof fn zeros_fail_inverted_checks(code: Code, zeros: [u8], level: Int) {
+  require zeros.size == code.packet_size(), every byte in zeros { byte == 0 }
+  require 0 <= level < code.layout().levels
+
+  spec checks = code.layout().checks_per_level
+
+  claim range_list(0, checks).count(check => code.fails_check(zeros, level, check))
+    == if checks == 1 { 1 - level % 2 } else { checks / 2 }
+
+  prove every bit in 0..8 * zeros.size { not is_set(zeros, bit) }
+  prove every check in 0..checks {
+    code.fails_check(zeros, level, check) == ((level * checks + check) % 2 == 0)
+  } by {
+    zeros_have_no_ones(code, zeros, Group { level, check }, 8 * code.payload_size())
+  }
+
+  prove if checks > 1 { (level * checks) % 2 == 0 } by { cases checks }
+  prove every n in 0..checks + 1 {
+    range_list(0, n).count(check => code.fails_check(zeros, level, check))
+      == (n + 1 - (level * checks) % 2) / 2
+  }
+}
+
+proof fn zeros_have_no_ones(code: Code, zeros: [u8], group: Group, bits: Int) {
+  require zeros.size == code.packet_size(), every byte in zeros { byte == 0 }
+  require 0 <= bits <= 8 * code.payload_size()
+  decreases bits
+
+  claim code.ones_in(group, zeros[..code.payload_size()], bits) == 0
+
+  if bits > 0 {
+    zeros_have_no_ones(code, zeros, group, bits - 1)
+    one_more_one(code, zeros, group, bits - 1)
+  }
+}
