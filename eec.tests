@@ -91,3 +91,17 @@ test trailer_hex {
   1500, 1 => "69450b8f18b90c160a6907436dabadc21e234bcf"
   1500, 2 => "5aafedd66f576805ab8bbf57fd0f670fed29ff86"
 }
+
+// These cover each number of checks for a level, spare bits, and a partial word at the end.
+test trailer_hex {
+  1, 1         => "55"
+  7, 1         => "51"
+  27, 1        => "05"
+  48, 1        => "41"
+  75, 1        => "bd4951"
+  130, 1       => "4f13287555"
+  257, 1       => "cce77d91a99326bd910d"
+  501, 1       => "8a882336e964e98d45f2553bd5e52718"
+  9001, 1      => "4f445169d54d8a23536a1c8731878ddcf412c075d8d4bfbbae80ec04"
+  1_000_003, 1 => "770bd761a7ec5c6b677dc44fca12b5dbd81028af56a2aa1b22281cd35e3d07c66dd7d6e20e351ab0"
+}
