@@ -96,7 +96,14 @@ pub fn Code.inspect(self, packet: [u8]) -> Tally fails WrongSize {
   check_size(packet, @packet_size())
   expected = @trailer_for(packet[..@payload_size()])
   proof trailer_follows_payload(self, packet)
-  tally.compare_trailers(@sampler.layout, expected, packet[@payload_size()..])
+  found = tally.compare_trailers(@sampler.layout, expected, packet[@payload_size()..])
+
+  // This step makes the claim about intact packets quick to prove.
+  prove every level in 0..@layout().levels {
+    if @is_intact(packet) { found.failed[level] == 0 }
+  }
+
+  found
 }
 
 pub spec fn Code.layout(self) -> Layout { @sampler.layout }

@@ -55,7 +55,6 @@ fn levels_for(payload_size: PayloadSize, checks_per_level: ChecksPerLevel) -> Le
   var levels: LevelCount = 2, next_sample = 4
   while levels < max_levels and 2 * next_sample <= bits_per_check {
     invariant next_sample == 1 << (2 * (levels - 1))
-    invariant levels == 2 or 2 * (checks_per_level << (2 * (levels - 2))) <= 8 * payload_size
 
     levels += 1
     next_sample *= 4

@@ -73,9 +73,7 @@ pub proof fn only_the_damage_matters(code: Code, a: [u8], got_a: [u8], b: [u8], 
 // No bit goes unchecked, apart from the trailer's spare ones, and none is counted twice.
 pub proof fn one_flip_fails_one_check(code: Code, sent: [u8], received: [u8], flipped: Int) {
   require code.is_intact(sent), received.size == sent.size <= Size.max_items()
-  require 0
-    <= flipped
-    < 8 * code.payload_size() + code.layout().levels * code.layout().checks_per_level
+  require 0 <= flipped < code.check_bit(code.layout().levels, 0)
   require every bit in 0..8 * sent.size { is_flipped(sent, received, bit) == (bit == flipped) }
 
   claim code.inspect(received).counts().sum() == 1

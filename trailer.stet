@@ -31,18 +31,10 @@ pub fn pack(layout: Layout, parities: Parities) -> Buffer {
     }
   }
 
-  proof starts_inverted()
   var bytes = [inverted; 4 * max_levels]
   for level in 0..layout.levels {
     invariant every bit in level * checks..32 * max_levels {
       is_set(bytes, bit) == is_inverted(bit)
-    }
-
-    invariant every done in 0..level {
-      every check in 0..checks {
-        bit = bit_for(checks, done, check)
-        is_set(bytes, bit) == (has_bit32(parities[done], check) != is_inverted(bit))
-      }
     }
 
     first_bit = level * layout.checks_per_level
@@ -72,7 +64,6 @@ inline fn flip_bits(
   at = first_bit / 32 * 4
   bytes.store_le32(at, bytes.load_le32(at) ^ (flips << (first_bit % 32)))
   proof word_has_its_bits(old bytes, at)
-  proof word_has_its_bits(bytes, at)
   proof shift_moves_bits((old bytes).load_le32(at), flips, first_bit % 32, checks)
 }
 
@@ -102,9 +93,6 @@ fn checks_at(bytes: [u8], checks: ChecksPerLevel, level: Size) -> u32 {
   }
 
   first_bit = level * checks
-  proof if checks == 32 { word_has_its_bits(bytes, first_bit / 8) }
-  proof if checks == 16 { half_word_has_its_bits(bytes, first_bit / 8) }
-  proof if checks < 16 { byte_has_its_bits(bytes, checks, level) }
   match checks {
     32 => bytes.load_le32(first_bit / 8)
     16 => bytes.load_le16(first_bit / 8)

@@ -35,17 +35,13 @@ spec fn first_bits(word: u64, turn: u8, count: Int) -> u64 {
   if count == 64 { word } else { word & ((u64(1) <<% count) -% 1).rotate_left(turn) }
 }
 
-proof fn fold_fits(word: u64, checks: ChecksPerLevel) {
-  claim folded_to(word, checks) >> (checks - 1) <= 1 by { cases checks }
-}
-
 proof fn fold_is_linear(a: u64, b: u64, checks: ChecksPerLevel, check: Int) {
   require 0 <= check < checks
 
   claim folds_to_one(a ^ b, checks, check)
     == (folds_to_one(a, checks, check) != folds_to_one(b, checks, check))
 
-  prove folded_to(a ^ b, checks) == folded_to(a, checks) ^ folded_to(b, checks) by { cases checks }
+  prove folded_to(a ^ b, checks) == folded_to(a, checks) ^ folded_to(b, checks)
 }
 
 proof fn one_bit_folds(word: u64, place: Int, checks: ChecksPerLevel, check: Int) {
@@ -82,7 +78,7 @@ proof fn rotation_moves_bit(payload: [u8], turns: [u8], index: Int, k: Int) {
   turn: u8 = turns.get(index) else 0
   prove has_bit(word.rotate_left(turn), (k + turn) % 64) == has_bit(word, k) by bits
   prove has_bit(word, k) == has_bit(u8.wrap(word >> (8 * (k / 8))), k % 8) by bits
-  prove u8.wrap(word >> (8 * (k / 8))) == (payload.get(8 * index + k / 8) else 0) by { cases k / 8 }
+  prove u8.wrap(word >> (8 * (k / 8))) == (payload.get(8 * index + k / 8) else 0)
 }
 
 proof fn sample_has_bit(sampler: Sampler, payload: [u8], level: Int, index: Int, place: Int) {
@@ -144,16 +140,7 @@ proof fn word_adds_its_ones(sampler: Sampler, payload: [u8], group: Group, index
     )
     one_bit_folds(word, place, checks, group.check)
     level_has_bit(sampler, payload, group.level, index, count - 1)
-    one_more_to_count(sampler, payload, group, 64 * index + count - 1)
   }
-}
-
-proof fn one_more_to_count(sampler: Sampler, payload: [u8], group: Group, bit: Int) {
-  require 0 <= bit
-
-  claim sampler.ones_in(group, payload, bit + 1)
-    == sampler.ones_in(group, payload, bit)
-      + Int(is_set(payload, bit) and sampler.group_of(bit) == group)
 }
 
 proof fn words_add_their_ones(sampler: Sampler, payload: [u8], group: Group, count: Int) {
@@ -175,7 +162,6 @@ proof fn words_add_their_ones(sampler: Sampler, payload: [u8], group: Group, cou
     word_adds_its_ones(sampler, payload, group, count - 1, 64)
     prove first_bits(word, sampler.turns.get(count - 1) else 0, 64) == word
     prove sampler.level_total(payload, group.level, count) == before ^ word
-    fold_is_linear(before, word, checks, group.check)
   }
 }
 
@@ -185,10 +171,7 @@ proof fn padding_has_no_ones(sampler: Sampler, payload: [u8], group: Group, bits
 
   claim sampler.ones_in(group, payload, bits) == sampler.ones_in(group, payload, 8 * payload.size)
 
-  if bits > 8 * payload.size {
-    padding_has_no_ones(sampler, payload, group, bits - 1)
-    one_more_to_count(sampler, payload, group, bits - 1)
-  }
+  if bits > 8 * payload.size { padding_has_no_ones(sampler, payload, group, bits - 1) }
 }
 
 proof fn words_give_plain_parities(sampler: Sampler, payload: [u8]) {
@@ -199,8 +182,6 @@ proof fn words_give_plain_parities(sampler: Sampler, payload: [u8]) {
 
   claim every level in 0..sampler.layout.levels {
     sampler.word_parities(payload, level) >> (checks - 1) <= 1
-  } by {
-    fold_fits(sampler.level_total(payload, level, words), checks)
   }
 
   claim every level in 0..sampler.layout.levels {

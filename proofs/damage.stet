@@ -18,7 +18,6 @@ proof fn flips_change_parity(code: Code, sent: [u8], received: [u8], group: Grou
     flips_change_parity(code, sent, received, group, bit)
     one_more_flip(code, sent, received, group, bit)
     one_more_one(code, sent, group, bit)
-    one_more_one(code, received, group, bit)
   }
 }
 
@@ -86,7 +85,6 @@ proof fn only_flip_is_counted(
 
   if bits > 0 {
     only_flip_is_counted(code, sent, received, flipped, group, bits - 1)
-    one_more_flip(code, sent, received, group, bits - 1)
   }
 }
 
@@ -143,8 +141,6 @@ proof fn single_one_sums_to_one(counts: [Int], at: Int) {
   require 0 <= at < counts.size, every level, count in counts { count == Int(level == at) }
 
   claim counts.sum() == 1
-
-  prove every n in 0..counts.size + 1 { counts[..n].sum() == Int(at < n) }
 }
 
 proof fn zeros_fail_inverted_checks(code: Code, zeros: [u8], level: Int) {
@@ -156,14 +152,12 @@ proof fn zeros_fail_inverted_checks(code: Code, zeros: [u8], level: Int) {
   claim range_list(0, checks).count(check => code.fails_check(zeros, level, check))
     == if checks == 1 { 1 - level % 2 } else { checks / 2 }
 
-  prove every bit in 0..8 * zeros.size { not is_set(zeros, bit) }
   prove every check in 0..checks {
     code.fails_check(zeros, level, check) == ((level * checks + check) % 2 == 0)
   } by {
     zeros_have_no_ones(code, zeros, Group { level, check }, 8 * code.payload_size())
   }
 
-  prove if checks > 1 { (level * checks) % 2 == 0 } by { cases checks }
   prove every n in 0..checks + 1 {
     range_list(0, n).count(check => code.fails_check(zeros, level, check))
       == (n + 1 - (level * checks) % 2) / 2
@@ -177,8 +171,5 @@ proof fn zeros_have_no_ones(code: Code, zeros: [u8], group: Group, bits: Int) {
 
   claim code.ones_in(group, zeros[..code.payload_size()], bits) == 0
 
-  if bits > 0 {
-    zeros_have_no_ones(code, zeros, group, bits - 1)
-    one_more_one(code, zeros, group, bits - 1)
-  }
+  if bits > 0 { zeros_have_no_ones(code, zeros, group, bits - 1) }
 }

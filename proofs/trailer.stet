@@ -2,45 +2,11 @@
 
 part of trailer
 
-proof fn starts_inverted() {
-  claim every bit in 0..32 * max_levels {
-    is_set([inverted; 4 * max_levels], bit) == is_inverted(bit)
-  } by {
-    cases bit % 8
-  }
-}
-
 proof fn word_has_its_bits(bytes: [u8], at: Int) {
   require 0 <= at, at + 4 <= bytes.size <= 1 << 48
 
   claim every bit in 8 * at..8 * at + 32 {
     is_set(bytes, bit) == has_bit32(bytes.load_le32(at), bit - 8 * at)
-  } by {
-    cases bit - 8 * at
-  }
-}
-
-proof fn half_word_has_its_bits(bytes: [u8], at: Int) {
-  require 0 <= at, at + 2 <= bytes.size <= 1 << 48
-
-  claim every bit in 8 * at..8 * at + 16 {
-    is_set(bytes, bit) == has_bit32(bytes.load_le16(at), bit - 8 * at)
-  } by {
-    cases bit - 8 * at
-  }
-}
-
-proof fn byte_has_its_bits(bytes: [u8], checks: ChecksPerLevel, level: Size) {
-  require checks <= 8, (level + 1) * checks <= 8 * bytes.size
-
-  spec first_bit = level * checks
-  spec found = (u32(bytes[first_bit / 8]) >> (first_bit % 8)) & ((u32(1) <<% checks) -% 1)
-
-  claim every check in 0..checks {
-    has_bit32(found, check) == is_set(bytes, first_bit + check)
-  } by {
-    prove first_bit % 8 + checks <= 8 by { cases checks }
-    prove has_bit32(found, check) == has_bit(bytes[first_bit / 8], first_bit % 8 + check) by bits
   }
 }
 
@@ -60,7 +26,6 @@ proof fn counts_differences(a: u32, b: u32, width: Int) {
   claim (a ^ b).count_ones() == range_list(0, width).count(k => has_bit32(a, k) != has_bit32(b, k))
 
   counts_low_differences(a, b, width)
-  prove low_bits(a ^ b, width) == a ^ b by bits
 }
 
 spec fn low_bits(word: u32, width: Int) -> u32 {

@@ -128,6 +128,7 @@ spec fn stack(words: [u64], count: Int, size: Int, from: Int, to: Int) -> u64 {
     ^ (if from <= (count - 1) % size < to { words[count - 1] } else { 0 })
 }
 
+// Whether a sample holds the first `count` words, dealt round its slots and XORed together.
 spec fn is_stacked_to(sample: [u64], words: [u64], count: Int) -> Bool {
   0 <= count <= words.size and every slot in 0..sample.size {
     sample[slot] == stack(words, count, sample.size, slot, slot + 1)
@@ -224,9 +225,7 @@ proof fn stack_keeps_total(sample: [u64], words: [u64]) {
 proof fn row_changes(words: [u64], at: Int, change: u64) {
   require words.size == row, 0 <= at < row
 
-  claim xor_row(words.with_item_at(at, words[at] ^ change)) == xor_row(words) ^ change by {
-    cases at
-  }
+  claim xor_row(words.with_item_at(at, words[at] ^ change)) == xor_row(words) ^ change
 }
 
 proof fn row_is_stacked(before: [u64], after: [u64], words: [u64], at: Int) {
@@ -243,6 +242,7 @@ proof fn row_is_stacked(before: [u64], after: [u64], words: [u64], at: Int) {
   claim is_stacked_to(after, words, at + row)
 }
 
+// Thinning a stack of words gives the same as masking each word first, and then stacking them.
 proof fn thinning_picks(sample: [u64], masks: [u64], words: [u64], next: [u64]) {
   require is_stacked(sample, words), is_thinned(next, sample, masks)
 
