@@ -88,8 +88,9 @@ fn read_damaged(
   packets: Int,
   damage: fn(Int, edit [u8]) -> Int,
   payload_size: PayloadSize = 1500,
+  seed: u64 = 1,
 ) -> (Reading, F64) {
-  code = Code(payload_size, 1)
+  code = Code(payload_size, seed)
   sent = code.encode(List.filled(payload_size, u8(0)))
   var tally = Tally(payload_size), flips = 0
   for index in 0..packets {
@@ -188,12 +189,34 @@ test "a fault in one bit of every byte is measured" {
   expect reading is :measured(found) and (found.rate / truth - 1.0).abs() < 0.1
 }
 
+// Returns how many bits were flipped.
+fn invert(edit bytes: [u8]) -> Int {
+  for edit byte in bytes { byte = ~byte }
+  8 * bytes.size
+}
+
 // Groups with an even number of bits pass every check here.
 test "a link that inverts every bit doesn't read as clean" {
-  (reading, _) = read_damaged(each(1, 100), (_, edit packet) => {
-    for edit byte in packet { byte = ~byte }
-    8 * packet.size
+  (reading, _) = read_damaged(each(1, 100), (_, edit packet) => invert(edit packet))
+  expect reading is :uneven(found) and found.rate > 0.05 and found.high == 1.0
+}
+
+test "a link that inverts some of its packets is uneven, and its mean rate is within the bounds" {
+  period = each(10, 2, 100)
+  (reading, truth) = read_damaged(1000, (index, edit packet) => {
+    if index % period == 0 { invert(edit packet) } else { 0 }
   })
 
-  expect reading is :uneven(found) and found.rate > 0.05 and found.high == 1.0
+  expect reading is :uneven(found) and found.low <= truth <= found.high
+}
+
+// These seeds deal none of the damaged bits into the smallest groups.
+test "so is a link that garbles the start of every packet" {
+  (payload_size, seed, garbled) = each((1500, 80, 60), (20, 62, 4))
+  var rng = random.new(1)
+  (reading, truth) = read_damaged(1000, (_, edit packet) => {
+    link.add_noise(edit rng, edit packet[..garbled], 0.5)
+  }, payload_size, u64(seed))
+
+  expect reading is :uneven(found) and found.low <= truth <= found.high
 }
