@@ -1,6 +1,6 @@
 // Sends real packets over simulated links, and compares the readings with the truth.
 
-import eec { Code, PayloadSize, Reading, Tally }
+import eec { Code, Estimate, Layout, PayloadSize, Reading, Tally }
 import random
 import ../demo/link
 
@@ -219,4 +219,80 @@ test "so is a link that garbles the start of every packet" {
   }, payload_size, u64(seed))
 
   expect reading is :uneven(found) and found.low <= truth <= found.high
+}
+
+// Something that happens to some of a link's packets, on top of its usual noise.
+type Fault = fade(F64) | inversion | garbled_span(Size, Size)
+
+type FaultKind = fade | inversion | garbled_span
+
+// Each ratio is equally likely.
+fn draw_between(edit rng: random.Rng, low: F64, high: F64) -> F64 {
+  low * (high / low).pow(rng.float())
+}
+
+fn draw_count(edit rng: random.Rng, most: Int) -> Int {
+  draw_between(edit rng, 1.0, F64(most + 1)).to_int_clamped(1, most)
+}
+
+fn draw_fault(edit rng: random.Rng, kind: FaultKind, payload_size: PayloadSize) -> Fault {
+  match kind {
+    :fade => :fade(draw_between(edit rng, 0.01, 0.5))
+    :inversion => :inversion
+    :garbled_span => {
+      packet_size = Layout(payload_size).packet_size()
+      size = draw_count(edit rng, packet_size)
+      start = rng.below(packet_size - size + 1)
+      :garbled_span(start, start + size)
+    }
+  }
+}
+
+// Returns the uneven estimates of 300 drawn links, each with its link's true rate.
+fn read_drawn_links(kind: FaultKind) -> List<(Estimate, F64)> {
+  var rng = random.new(1), found = List<(Estimate, F64)>()
+  for _ in 0..300 {
+    payload_size = draw_count(edit rng, 3000)
+    fault = draw_fault(edit rng, kind, payload_size)
+    usual_rate = draw_between(edit rng, 1e-7, 1e-2)
+    period = draw_count(edit rng, 30)
+    seed = rng.next()
+    (reading, truth) = read_damaged(300, (index, edit packet) => {
+      sent = copy packet
+      _ = link.add_noise(edit rng, edit packet, usual_rate)
+      if index % period == 0 {
+        _ = match fault {
+          :fade(rate) => link.add_noise(edit rng, edit packet, rate)
+          :inversion => invert(edit packet)
+          :garbled_span(start, end) => link.add_noise(edit rng, edit packet[start..end], 0.5)
+        }
+      }
+
+      count_flips(sent, packet)
+    }, payload_size, seed)
+
+    if reading is :uneven(estimate) { found.push((estimate, truth)) }
+  }
+
+  found
+}
+
+fn count_flips(sent: [u8], received: [u8]) -> Int {
+  var flips = 0
+  for at, byte in sent { flips += (byte ^ received[at]).count_ones() }
+  flips
+}
+
+test "an uneven reading's bounds hold the mean rate 95 times in 100, for each kind of fault" {
+  links = read_drawn_links(each(FaultKind.all))
+  held = links.count(((found, truth)) => found.low <= truth <= found.high)
+  expect links.size >= 100
+  expect F64(held) / F64(links.size) >= 0.95
+}
+
+// Otherwise an upper bound of 1 would pass. A small payload has few checks, and so a looser bound.
+test "and a fade's upper bound is usually under four times its mean rate" {
+  links = read_drawn_links(:fade)
+  close = links.count(((found, truth)) => found.high < 4.0 * truth)
+  expect F64(close) / F64(links.size) >= 0.85
 }
