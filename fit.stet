@@ -88,11 +88,7 @@ pub fn estimate_uneven(sizes: [Evidence]) -> Estimate {
     if least > rate { rate = least }
   }
 
-  // A check fails at least as often as one bit is flipped, so long as that's under half the time.
-  // A size that clearly fails more than half the time shows that it isn't, as on an inverted link.
-  is_past_noise = sizes.any(size => failure_bound(size, 0.0) > 0.55)
-  high = if is_past_noise { 1.0 } else { max(failure_bound(sizes[0], 1.0), rate) }
-  Estimate { rate, low, high }
+  Estimate { rate, low, high: max(greatest_likely_rate(sizes), rate) }
 }
 
 // `fitted` is the rate from the usable sizes alone. The others can't lower it. They can raise it,
@@ -113,6 +109,46 @@ pub fn trusted_rate(usable: [Evidence]) -> F64 {
   var trusted = usable
   while trusted.size > 1 and not agree(trusted) { trusted = trusted[..trusted.size - 1] }
   best_rate(trusted)
+}
+
+// A check fails at least as often as any one of its bits is flipped, so long as that's under half
+// the time. A fade treats all bits alike, so there the smallest groups bound the rate.
+//
+// But they cover the same few bits of every packet, and pass if it's inverted. So for other damage,
+// the bound comes from the size that fails most. Doubling it covers rates of over half, which fail
+// a group with an odd number of bits at least half the time.
+fn greatest_likely_rate(sizes: [Evidence]) -> F64 {
+  require sizes.size > 0
+
+  if could_be_fade(sizes) { return failure_bound(sizes[0], 1.0) }
+
+  var most = 0.0
+  for size in sizes { most = max(most, failure_bound(size, 1.0)) }
+  min(2.0 * most, 1.0)
+}
+
+// In a fade, no size fails more than half the time, and more of the flips cancel in larger groups.
+fn could_be_fade(sizes: [Evidence]) -> Bool {
+  for level, size in sizes {
+    if is_past_noise(size) { return false }
+    if sizes[..level].any(smaller => fails_more_per_bit(size, smaller)) { return false }
+  }
+
+  true
+}
+
+// Whether a size clearly fails more than half the time, as on an inverted link. The test is strict,
+// since each saturated size is a little over half as often as not.
+fn is_past_noise(size: Evidence) -> Bool {
+  2 * size.failed > size.checks and deviance(size, noise_rate) > disagreement_sigmas.powi(2)
+}
+
+// Whether a size clearly has more failed checks than another, for each bit that it covers.
+fn fails_more_per_bit(size: Evidence, other: Evidence) -> Bool {
+  pooled = least_rate([size, other])
+  least_rate([size]) > pooled
+    and deviance(size, pooled * size.group_bits) + deviance(other, pooled * other.group_bits)
+      > bounds_margin
 }
 
 // A link with a usual error rate, on which some share of the packets get more flips on top of that.
