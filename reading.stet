@@ -36,6 +36,14 @@ pub fn from_evidence(sizes: [Evidence], packets: Size) -> Reading {
 
   claim if result is :beyond_measurement { 100 * sizes[0].failed >= 40 * sizes[0].checks }
   claim if result is :too_few_packets { sizes.is_empty() or sizes.any(size => size.checks < 32) }
+  claim if result is :measured(_) | :uneven(_) { sizes.all(size => size.checks >= 32) }
+  claim if result is :measured(_) { 100 * sizes[0].failed < 40 * sizes[0].checks }
+
+  // A measurement never comes from clean sizes alone when another size has seen damage.
+  claim if result is :measured(_) and sizes.any(size => size.failed > 0) {
+    evidence.usable(sizes).any(size => size.failed > 0)
+  }
+
   claim if result is :measured(found) {
     identical(found, fit.estimate(evidence.usable(sizes), packets))
   }

@@ -140,6 +140,12 @@ pub fn Tally.reading(self) -> Reading {
   claim if @checks() >= 32 and 100 * @failed[0] >= 75 * @checks() { result is :beyond_measurement }
   claim if result is :beyond_measurement { 100 * @failed[0] >= 40 * @checks() }
   claim if result is :too_few_packets { @checks() < 32 }
+  claim if result is :measured(_) | :uneven(_) { @checks() >= 32 }
+  claim if result is :measured(_) { 100 * @failed[0] < 40 * @checks() }
+  claim if result is :measured(_) and not @is_clean() {
+    evidence.usable(@evidence()).any(size => size.failed > 0)
+  }
+
   claim if result is :measured(found) {
     identical(found, fit.estimate(evidence.usable(@evidence()), @packets))
   }
