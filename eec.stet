@@ -56,7 +56,7 @@ pub fn Code.encode(self, payload: [u8]) -> List<u8> fails WrongSize {
     result.size == @packet_size() and result[..payload.size] == payload
   }
 
-  claim if succeeds { @is_intact(result) }
+  claim if succeeds { @is_intact(result) and @has_fixed_spare_bits(result) }
 
   check_size(payload, @payload_size())
   var packet = List<u8>()
@@ -72,7 +72,7 @@ pub fn Code.stamp(self, edit packet: [u8]) fails WrongSize {
   claim fails == (packet.size != @packet_size())
   claim if fails { packet == old packet }
   claim if succeeds { packet[..@payload_size()] == (old packet)[..@payload_size()] }
-  claim if succeeds { @is_intact(packet) }
+  claim if succeeds { @is_intact(packet) and @has_fixed_spare_bits(packet) }
 
   check_size(packet, @packet_size())
   checks = @trailer_for(packet[..@payload_size()])
@@ -143,6 +143,14 @@ pub spec fn Code.is_intact(self, packet: [u8]) -> Bool {
   }
 }
 
+// Whether the bits after the last check are those of 0x55. With `is_intact`, this fixes every bit
+// of the trailer.
+pub spec fn Code.has_fixed_spare_bits(self, packet: [u8]) -> Bool {
+  every bit in @check_bit(@layout().levels, 0)..8 * @packet_size() {
+    is_set(packet, bit) == (bit % 2 == 0)
+  }
+}
+
 fn Code.trailer_for(self, payload: [u8]) -> trailer.Buffer {
   require payload.size == @payload_size()
 
@@ -152,6 +160,8 @@ fn Code.trailer_for(self, payload: [u8]) -> trailer.Buffer {
         == @expected_bit(payload, level, check)
     }
   }
+
+  claim trailer.is_blank_from(result, @layout().levels * @layout().checks_per_level)
 
   trailer.pack(@sampler.layout, @sampler.parities(payload))
 }

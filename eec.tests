@@ -28,6 +28,13 @@ test "stamping overwrites whatever was in the trailer" (size: TestedSize, seed: 
   expect packet == expected
 }
 
+test "that includes the spare bits" {
+  var packet = [u8(0); 21]
+  packet[20] = each(u8(0x00), 0xFF)
+  Code(20, 1).stamp(edit packet)
+  expect packet[20] == 0x55
+}
+
 // These sizes have 1, 1, 2, 4, 8, 16 and 32 checks for each level.
 test "each flipped bit fails one check, and the groups have the sizes that the layout gives" {
   size = each(1, 27, 64, 75, 130, 257, 501)

@@ -1,5 +1,6 @@
 // The bytes after a payload. They hold each level's checks in turn, starting with the smallest
-// groups and with the low bit of the first byte. Any bits left over in the last byte mean nothing.
+// groups and with the low bit of the first byte. Any bits left over in the last byte are sent as
+// those of 0x55, and aren't checked.
 
 part proofs/trailer
 
@@ -19,6 +20,11 @@ pub spec fn bit_for(checks: Int, level: Int, check: Int) -> Int { level * checks
 
 pub spec fn is_inverted(bit: Int) -> Bool { bit % 2 == 0 }
 
+// Whether no parity has been put in this bit or any later one.
+pub spec fn is_blank_from(bytes: Buffer, first_bit: Int) -> Bool {
+  every bit in first_bit..32 * max_levels { is_set(bytes, bit) == is_inverted(bit) }
+}
+
 pub fn pack(layout: Layout, parities: Parities) -> Buffer {
   spec checks = layout.checks_per_level
 
@@ -31,11 +37,11 @@ pub fn pack(layout: Layout, parities: Parities) -> Buffer {
     }
   }
 
+  claim is_blank_from(result, layout.levels * checks)
+
   var bytes = [inverted; 4 * max_levels]
   for level in 0..layout.levels {
-    invariant every bit in level * checks..32 * max_levels {
-      is_set(bytes, bit) == is_inverted(bit)
-    }
+    invariant is_blank_from(bytes, level * checks)
 
     first_bit = level * layout.checks_per_level
     flip_bits(edit bytes, first_bit, parities[level], proof_only(layout.checks_per_level))
