@@ -84,7 +84,7 @@ pub fn Code.stamp(self, edit packet: [u8]) fails WrongSize {
 pub fn Code.inspect(self, packet: [u8]) -> Tally fails WrongSize {
   claim terminates
   claim fails == (packet.size != @packet_size())
-  claim if succeeds { result.packets == 1 and result.layout == @layout() }
+  claim if succeeds { result.is_one_packet() and result.layout == @layout() }
   claim if succeeds and @is_intact(packet) { result.is_clean() }
   claim if succeeds {
     every level in 0..@layout().levels {

@@ -74,6 +74,36 @@ test "batches add up to the tally of all their packets" (damages: [List<u16>], c
   expect second == whole and whole.packets == damages.size
 }
 
+test "a tally keeps each size's worst count, and the sum of its squares" (damages: [List<u16>]) {
+  code = Code(each(20, 200, 1500), 5)
+  sent = code.encode(random_bytes(code.payload_size(), 1))
+  singles = damages.map(damage => code.inspect(flipped(sent, damage)))
+  var whole = Tally(code.payload_size())
+  for one in singles { whole.add(one) }
+  expect whole.has_spread
+  for level in 0..whole.layout.levels {
+    counts = singles.map(one => one.counts()[level])
+    expect whole.worst[level] == (counts.max() else 0)
+    expect whole.squares[level] == counts.sum(count => count * count)
+  }
+}
+
+test "any packets that are known only by their totals leave a tally with just its totals" {
+  noisy = Code(1500, 1).inspect([0; 1520])
+  totals = Tally.from_counts(1500, 1, [0, 1, 2, 3, 4])
+  (first, second) = each((noisy, totals), (totals, noisy))
+  var sum = copy first
+  sum.add(second)
+  expect sum == Tally.from_counts(1500, 2, [16, 17, 18, 19, 20])
+}
+
+test "but the totals of no packets change nothing" {
+  noisy = Code(1500, 1).inspect([0; 1520])
+  var sum = Tally.from_counts(1500, 0, [0; 5])
+  sum.add(noisy)
+  expect sum == noisy
+}
+
 test "a receiver that's stuck on one level fails half of the checks" {
   expect Code(1500, 1).inspect([each(u8(0), 255); 1520]).counts() == [16; 5]
 }

@@ -6,8 +6,8 @@ import ./layout { Layout, PayloadSize, max_levels }
 import ./reading { Reading }
 import ./trailer
 
-// This keeps every count, and every sum of them, inside an Int. It's over three years of ten
-// million packets a second.
+// This keeps every count, and every sum of them or their squares, inside an Int. It's over three
+// years of ten million packets a second.
 pub const max_packets = 1 << 50
 
 pub type PacketCount = Int where 0 <= it <= max_packets
@@ -31,19 +31,47 @@ pub type Tally {
 
   // By level, from the smallest groups up. The levels that the layout doesn't have stay at 0.
   pub readonly failed: [Int; max_levels],
+
+  // Whether it's known how the failures were spread over the packets. It isn't once the tally has
+  // any packets from `from_counts`, and the fields below are then all 0.
+  pub readonly has_spread: Bool,
+
+  // By level, the sum of the square of each packet's count.
+  pub readonly squares: [Int; max_levels],
+
+  // By level, the largest count of any one packet.
+  pub readonly worst: [u8; max_levels],
 }
   claim every level in 0..max_levels { 0 <= @failed[level] <= @packets * @layout.checks_per_level }
   claim every level in @layout.levels..max_levels { @failed[level] == 0 }
+  claim @has_spread or @packets > 0
+  claim every level in 0..max_levels {
+    known = if @has_spread { @failed[level] } else { 0 }
+    is_spread_in_range(@layout, @packets, known, @squares[level], @worst[level])
+  }
+
+// The limits that a level's total puts on its other numbers.
+pub spec fn is_spread_in_range(
+  layout: Layout,
+  packets: Int,
+  failed: Int,
+  squares: Int,
+  worst: Int,
+) -> Bool {
+  0 <= worst <= layout.checks_per_level
+    and worst <= failed <= packets * worst
+    and max(failed, worst * worst) <= squares <= worst * failed
+}
 
 Tally is Equal
 
 pub fn Tally.new(payload_size: PayloadSize) -> Tally {
   claim result.layout.payload_size == payload_size and result.packets == 0 and result.is_clean()
 
-  Tally { layout: Layout(payload_size), packets: 0, failed: [0; max_levels] }
+  from_totals(Layout(payload_size), 0, [0; max_levels])
 }
 
-// Rebuilds a tally from its `packets` and `counts()`, such as those that the far end has sent.
+// Makes a tally from `packets` and `counts()` alone, which don't say how the failures were spread.
 pub fn Tally.from_counts(payload_size: PayloadSize, packets: Int, counts: [Int]) -> Tally
     fails TallyError {
   spec shape = Layout(payload_size)
@@ -57,6 +85,8 @@ pub fn Tally.from_counts(payload_size: PayloadSize, packets: Int, counts: [Int])
     result.layout == shape and result.packets == packets and result.counts() == counts
   }
 
+  claim if succeeds { result.has_spread == (packets == 0) }
+
   layout = Layout(payload_size)
   if packets > max_packets { fail :too_many_packets }
   if packets < 0 or counts.size != layout.levels { fail :impossible_counts }
@@ -67,7 +97,19 @@ pub fn Tally.from_counts(payload_size: PayloadSize, packets: Int, counts: [Int])
     failed[level] = count
   }
 
-  Tally { layout, packets, failed }
+  from_totals(layout, packets, failed)
+}
+
+// With no packets, nothing is unknown, so adding such a tally to another changes nothing.
+inline fn from_totals(layout: Layout, packets: PacketCount, failed: [Int; max_levels]) -> Tally {
+  Tally {
+    layout,
+    packets,
+    failed,
+    has_spread: packets == 0,
+    squares: [0; max_levels],
+    worst: [0; max_levels],
+  }
 }
 
 // The tally of one packet, from the trailer that its payload calls for and the one that it has.
@@ -81,12 +123,23 @@ pub fn compare_trailers(layout: Layout, expected: [u8], received: [u8]) -> Tally
     result.failed[level] == trailer.differences(expected, received, checks, level)
   }
 
-  var failed = [0; max_levels]
+  claim result.is_one_packet()
+
+  var failed = [0; max_levels], squares = [0; max_levels], worst = [u8(0); max_levels]
   for level in 0..layout.levels {
-    failed[level] = trailer.count_differences(expected, received, layout.checks_per_level, level)
+    count = trailer.count_differences(expected, received, layout.checks_per_level, level)
+    failed[level] = count
+    squares[level] = count * count
+    worst[level] = u8(count)
   }
 
-  Tally { layout, packets: 1, failed }
+  Tally { layout, packets: 1, failed, has_spread: true, squares, worst }
+}
+
+pub spec fn Tally.is_one_packet(self) -> Bool {
+  @packets == 1 and @has_spread and every level in 0..max_levels {
+    @worst[level] == @failed[level] and @squares[level] == @failed[level] * @failed[level]
+  }
 }
 
 // Adds another batch of packets. They may have had a different seed.
@@ -103,11 +156,28 @@ pub fn Tally.add(edit self, other: Tally) fails TallyError {
     every level in 0..max_levels { @failed[level] == (old @failed)[level] + other.failed[level] }
   }
 
+  claim if succeeds { @has_spread == (old @has_spread and other.has_spread) }
+  claim if succeeds and @has_spread {
+    every level in 0..max_levels {
+      @squares[level] == (old @squares)[level] + other.squares[level]
+        and @worst[level] == max((old @worst)[level], other.worst[level])
+    }
+  }
+
   if @layout != other.layout { fail :different_payload_sizes }
   if @packets + other.packets > max_packets { fail :too_many_packets }
 
   @packets += other.packets
   for level in 0..max_levels { @failed[level] += other.failed[level] }
+  if not (@has_spread and other.has_spread) {
+    self = from_totals(@layout, @packets, @failed)
+    return
+  }
+
+  for level in 0..max_levels {
+    @squares[level] += other.squares[level]
+    @worst[level] = max(@worst[level], other.worst[level])
+  }
 }
 
 // The checks that failed for each group size, smallest first.
