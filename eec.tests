@@ -104,6 +104,29 @@ test "but the totals of no packets change nothing" {
   expect sum == noisy
 }
 
+test "a tally that's sent whole is the same tally" (size: TestedSize, damages: [List<u16>]) {
+  code = Code(size, 5)
+  var whole = Tally(size)
+  for damage in damages {
+    whole.add(code.inspect(flipped(code.encode(random_bytes(size, 1)), damage)))
+  }
+
+  totals = Tally.from_counts(size, whole.packets, whole.counts())
+  expect Tally.from_list(whole.to_list()) == whole
+  expect Tally.from_list(totals.to_list()) == totals
+}
+
+test "so is the fullest one, and its list is no longer than an empty one's" {
+  code = Code(1500, 1)
+  var packet = code.encode([0; 1500])
+  for edit byte in packet[1500..] { byte = ~byte }
+  var full = code.inspect(packet)
+  for _ in 0..50 { full.add(full) }
+  expect full.squares[..5] == [1 << 60; 5]
+  expect Tally.from_list(full.to_list()) == full
+  expect full.to_list().size == Tally(1500).to_list().size
+}
+
 test "a receiver that's stuck on one level fails half of the checks" {
   expect Code(1500, 1).inspect([each(u8(0), 255); 1520]).counts() == [16; 5]
 }

@@ -134,7 +134,14 @@ pub fn order_is_ignored(a: Tally, b: Tally) -> Bool {
   a_first == b_first
 }
 
-// One tower can send its totals to the other, which gets the same totals.
+// One tower can send its tally to the other, which gets the same tally.
+pub fn a_rebuilt_tally_is_the_same(tally: Tally) -> Bool {
+  claim succeeds and result
+
+  Tally.from_list(tally.to_list()) == tally
+}
+
+// If it sends just its totals, the other gets the same totals.
 pub fn rebuilt_totals_are_the_same(tally: Tally) -> Bool {
   claim succeeds and result
 

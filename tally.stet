@@ -10,6 +10,9 @@ import ./trailer
 // years of ten million packets a second.
 pub const max_packets = 1 << 50
 
+// A whole tally's list starts with its payload size, its packets and whether it has a spread.
+pub const list_header_size = 3
+
 pub type PacketCount = Int where 0 <= it <= max_packets
 
 pub type TallyError = different_payload_sizes | too_many_packets | impossible_counts
@@ -50,7 +53,7 @@ pub type Tally {
     is_spread_in_range(@layout, @packets, known, @squares[level], @worst[level])
   }
 
-// The limits that a level's total puts on its other numbers.
+// The limits that a level's numbers put on each other.
 pub spec fn is_spread_in_range(
   layout: Layout,
   packets: Int,
@@ -110,6 +113,68 @@ inline fn from_totals(layout: Layout, packets: PacketCount, failed: [Int; max_le
     squares: [0; max_levels],
     worst: [0; max_levels],
   }
+}
+
+// The whole tally, for `from_list` to rebuild. After the header come each level's `failed`, then
+// each one's `squares`, and then each one's `worst`.
+pub fn Tally.to_list(self) -> List<Int> {
+  claim @is_listed_as(result)
+
+  levels = @layout.levels
+  var numbers: List<Int> = [@layout.payload_size, @packets, Int(@has_spread)]
+  numbers.extend(@failed[..levels])
+  numbers.extend(@squares[..levels])
+  numbers.append(@worst[..levels].map(worst => Int(worst)))
+  numbers
+}
+
+// Rebuilds a tally from its `to_list()`, such as one that the far end has sent.
+pub fn Tally.from_list(numbers: [Int]) -> Tally fails TallyError {
+  claim if succeeds { result.is_listed_as(numbers) }
+
+  [size, packets, has_spread, ..] = numbers else fail :impossible_counts
+  payload_size = PayloadSize.of(size) else fail :impossible_counts
+  levels = Layout(payload_size).levels
+  body = numbers[list_header_size..]
+  if body.size != 3 * levels { fail :impossible_counts }
+
+  totals = Tally.from_counts(payload_size, packets, body[..levels])
+  match has_spread {
+    0 if packets > 0 and body[levels..].all(number => number == 0) => totals
+    1 => totals.with_spread(body[levels..2 * levels], body[2 * levels..])
+    else => fail :impossible_counts
+  }
+}
+
+pub spec fn Tally.is_listed_as(self, numbers: [Int]) -> Bool {
+  levels = @layout.levels
+  numbers.size == list_header_size + 3 * levels
+    and numbers[0] == @layout.payload_size
+    and numbers[1] == @packets
+    and numbers[2] == Int(@has_spread)
+    and every level in 0..levels {
+      numbers[list_header_size + level] == @failed[level]
+        and numbers[list_header_size + levels + level] == @squares[level]
+        and numbers[list_header_size + 2 * levels + level] == @worst[level]
+    }
+}
+
+fn Tally.with_spread(self, given_squares: [Int], given_worst: [Int]) -> Tally fails TallyError {
+  require given_squares.size == given_worst.size == @layout.levels
+
+  var squares = [0; max_levels], worst = [u8(0); max_levels]
+  for level, most in given_worst {
+    failed = @failed[level]
+    is_in_range = 0 <= most <= @layout.checks_per_level
+      and most <= failed <= @packets * most
+      and max(failed, most * most) <= given_squares[level] <= most * failed
+    if not is_in_range { fail :impossible_counts }
+
+    squares[level] = given_squares[level]
+    worst[level] = u8(most)
+  }
+
+  Tally { ..self, has_spread: true, squares, worst }
 }
 
 // The tally of one packet, from the trailer that its payload calls for and the one that it has.

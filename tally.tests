@@ -43,3 +43,59 @@ test "a tally that's rebuilt from its counts is the same tally" (
   expect tally.counts() == counts
   expect Tally.from_counts(payload_size, tally.packets, tally.counts()) == tally
 }
+
+// Three packets, whose largest groups had 1, 2 and 4 failures.
+const three_packets: List<Int> = [1500, 3, 1, 0, 1, 0, 2, 7, 0, 1, 0, 4, 21, 0, 1, 0, 2, 4]
+
+test "a list has the header, the totals, the squares and the worst counts" {
+  tally = Tally.from_list(three_packets)
+  expect tally.layout.payload_size == 1500 and tally.packets == 3 and tally.has_spread
+  expect tally.counts() == [0, 1, 0, 2, 7] and tally.squares[4] == 21 and tally.worst[4] == 4
+  expect tally.to_list() == three_packets
+}
+
+test "a list of the wrong length is refused" {
+  size = each(0..40)
+  if size != three_packets.size {
+    numbers = List.filled_by(size, at => three_packets.get(at) else 0)
+    expect Tally.from_list(numbers) fails :impossible_counts
+  }
+}
+
+test "so is one with a number that's out of range" {
+  var numbers = copy three_packets
+  at = each(0..numbers.size)
+  numbers[at] = each(-1, Int.min_value(), max_packets + 1, Int.max_value())
+  if at == 1 and numbers[at] > 0 {
+    expect Tally.from_list(numbers) fails :too_many_packets
+  } else {
+    expect Tally.from_list(numbers) fails :impossible_counts
+  }
+}
+
+test "or one whose numbers contradict each other" {
+  (packets, has_spread, failed, squares, worst) = each(
+    (3, 2, 7, 21, 4),
+    (3, 0, 7, 21, 0),
+    (3, 0, 7, 0, 4),
+    (0, 0, 0, 0, 0),
+    (3, 1, 7, 0, 0),
+    (3, 1, 7, 14, 2),
+    (3, 1, 7, 64, 8),
+    (3, 1, 33, 1089, 33),
+    (3, 1, 7, 15, 4),
+    (3, 1, 7, 29, 4),
+    (9, 1, 7, 6, 1),
+  )
+
+  var numbers: List<Int> = [1500, packets, has_spread]
+  for last in [failed, squares, worst] { numbers.extend([0, 0, 0, 0, last]) }
+  expect Tally.from_list(numbers) fails :impossible_counts
+}
+
+test "a damaged list is refused, or gives a tally with just those numbers" (edits: [(u8, Int)]) {
+  var numbers = copy three_packets
+  for (at, number) in edits { numbers[at % numbers.size] = number }
+  tally = Tally.from_list(numbers) catch _ { return }
+  expect tally.to_list() == numbers
+}
