@@ -296,3 +296,71 @@ test "and a fade's upper bound is usually under four times its mean rate" {
   close = links.count(((found, truth)) => found.high < 4.0 * truth)
   expect F64(close) / F64(links.size) >= 0.85
 }
+
+// What becomes of a packet, on top of the link's usual noise.
+type Mishap = inverted | lost
+
+// Returns the tally of some packets, and how many of their bits were really flipped.
+fn send(
+  edit rng: random.Rng,
+  code: Code,
+  packets: Int,
+  usual_rate: F64,
+  mishap: Mishap? = none,
+) -> (Tally, Int) {
+  sent = code.encode(rng.bytes(code.payload_size()))
+  var tally = Tally(code.payload_size()), flips = 0
+  for _ in 0..packets {
+    var packet = copy sent
+    usual_flips = link.add_noise(edit rng, edit packet, usual_rate)
+    flips += match mishap {
+      none => usual_flips
+      some(:inverted) => invert(edit packet) - usual_flips
+      some(:lost) => {
+        packet = rng.bytes(packet.size)
+        count_flips(sent, packet)
+      }
+    }
+
+    tally.add(code.inspect(packet))
+  }
+
+  (tally, flips)
+}
+
+// Whether the link reads as uneven, with bounds that hold the share that was really flipped. Each
+// mishap befalls one of its packets.
+fn shows_mishaps(
+  edit rng: random.Rng,
+  code: Code,
+  packets: Int,
+  usual_rate: F64,
+  mishaps: [Mishap],
+) -> Bool {
+  var (tally, flips) = send(edit rng, code, packets - mishaps.size, usual_rate)
+  for mishap in mishaps {
+    (one, its_flips) = send(edit rng, code, 1, usual_rate, mishap)
+    tally.add(one)
+    flips += its_flips
+  }
+
+  truth = F64(flips) / F64(8 * packets * code.packet_size())
+  tally.reading() is :uneven(found) and found.low <= truth <= found.high
+}
+
+test "a few inverted or lost packets in 1,000 are uneven, and the bounds hold the mean rate" {
+  (payload_size, usual_rate, count, mishap) = each(
+    (1500, 1e-2, 10, Mishap.inverted),
+    (500, 1e-2, 10, Mishap.inverted),
+    (1500, 1e-3, 1, Mishap.inverted),
+    (1500, 1e-3, 1, Mishap.lost),
+  )
+
+  code = Code(payload_size, 1)
+  var rng = random.new(1), shown = 0
+  for _ in 0..100 {
+    if shows_mishaps(edit rng, code, 1000, usual_rate, List.filled(count, mishap)) { shown += 1 }
+  }
+
+  expect shown >= 95
+}
