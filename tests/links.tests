@@ -364,3 +364,46 @@ test "a few inverted or lost packets in 1,000 are uneven, and the bounds hold th
 
   expect shown >= 95
 }
+
+test "so is any link with from one to half of its packets inverted, lost, or some of each" {
+  set_time_limit(120s)
+  inverted_share = each(1.0, 0.0, 0.5, 0.1)
+  var rng = random.new(1), shown = 0
+  for _ in 0..300 {
+    code = Code(499 + draw_count(edit rng, 9000), rng.next())
+    packets = 9 + draw_count(edit rng, 1000)
+    usual_rate = draw_between(edit rng, 1e-6, 1e-2)
+    mishaps = List.filled_by(draw_count(edit rng, packets / 2), _ => {
+      if rng.chance(inverted_share) { Mishap.inverted } else { Mishap.lost }
+    })
+
+    if shows_mishaps(edit rng, code, packets, usual_rate, mishaps) { shown += 1 }
+  }
+
+  expect shown >= 285
+}
+
+// Drawn links could meet the rule on the whole, and still miss it where it's hardest.
+test "that holds 95 times in 100 at each of the limits" {
+  set_time_limit(120s)
+  code = Code(each(500, 512, 1500), 1)
+  usual_rate = each(1e-9, 1e-2)
+  (packets, inverted, lost) = each(
+    (10, 1, 0),
+    (10, 0, 1),
+    (10, 5, 0),
+    (10, 0, 5),
+    (10, 1, 4),
+    (20, 1, 9),
+    (200, 1, 0),
+    (200, 0, 1),
+  )
+
+  mishaps = List.filled(inverted, Mishap.inverted) + List.filled(lost, Mishap.lost)
+  var rng = random.new(1), shown = 0
+  for _ in 0..200 {
+    if shows_mishaps(edit rng, code, packets, usual_rate, mishaps) { shown += 1 }
+  }
+
+  expect shown >= 190
+}
