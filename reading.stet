@@ -2,6 +2,7 @@
 
 import ./evidence { Evidence }
 import ./fit { Estimate }
+import ./spread { Spread }
 
 // With fewer checks of each size than this, a saturated size passes for a good one too often.
 const min_checks = 32
@@ -65,6 +66,33 @@ pub fn from_evidence(sizes: [Evidence], packets: Size) -> Reading {
   if usable.is_empty() { return :beyond_measurement }
 
   :measured(fit.estimate(usable, packets))
+}
+
+// Corrects the reading that the totals gave, by how the failures were spread over the packets.
+pub fn refine(by_totals: Reading, sizes: [Spread]) -> Reading {
+  claim is_refinement(result, by_totals)
+
+  match by_totals {
+    :measured(_) if spread.is_steady(sizes) => by_totals
+
+    // Either estimate's bounds allow for any fade, but an inverted packet has more flips than that.
+    :measured(found) | :uneven(found) => {
+      :uneven(Estimate { ..found, high: min(found.high + spread.inverted_share(sizes), 1.0) })
+    }
+    :too_few_packets | :beyond_measurement => by_totals
+  }
+}
+
+// The spread can move the upper bound, and make a measured link uneven. It changes nothing else.
+pub spec fn is_refinement(refined: Reading, by_totals: Reading) -> Bool {
+  match (by_totals, refined) {
+    (:measured(before), :measured(after))
+        | (:measured(before), :uneven(after))
+        | (:uneven(before), :uneven(after)) => {
+      identical(after.rate, before.rate) and identical(after.low, before.low)
+    }
+    else => identical(refined, by_totals)
+  }
 }
 
 // No error rate fails the smallest groups more than half the time. But with one check of each size,

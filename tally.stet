@@ -4,6 +4,7 @@ import ./evidence { Evidence }
 import ./fit
 import ./layout { Layout, PayloadSize, max_levels }
 import ./reading { Reading }
+import ./spread { Spread }
 import ./trailer
 
 // This keeps every count, and every sum of them or their squares, inside an Int. It's over three
@@ -281,6 +282,16 @@ pub fn Tally.reading(self) -> Reading {
     evidence.usable(@evidence()).any(size => size.failed > 0)
   }
 
+  claim reading.is_refinement(result, @reading_by_totals())
+  claim if not @has_spread { identical(result, @reading_by_totals()) }
+
+  by_totals = @reading_by_totals()
+  if not @has_spread or @layout.checks_per_level != spread.checks_per_packet { return by_totals }
+
+  reading.refine(by_totals, @spreads())
+}
+
+internal fn Tally.reading_by_totals(self) -> Reading {
   claim if result is :measured(found) {
     identical(found, fit.estimate(evidence.usable(@evidence()), @packets))
   }
@@ -290,6 +301,13 @@ pub fn Tally.reading(self) -> Reading {
   }
 
   reading.from_evidence(@evidence(), @packets)
+}
+
+fn Tally.spreads(self) -> List<Spread> {
+  totals = @evidence()
+  List.filled_by(totals.size, level => {
+    Spread { total: totals[level], squares: @squares[level], worst: @worst[level] }
+  })
 }
 
 // Whether no check has failed.

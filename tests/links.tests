@@ -115,16 +115,20 @@ test "a link that fades or drops out is called uneven, and its mean rate is with
 
 test "the bounds hold the mean rate 95 times in 100, even if a fade is too slight to show" {
   set_time_limit(120s)
-  (payload_size, packets, usual, faded_packets, worst) = each(
-    (1500, 1000, 1e-3, 1, 0.5),
-    (1500, 300, 1e-4, 1, 0.01),
-    (1500, 40, 1e-3, 4, 0.01),
-    (1500, 40, 0.02, 3, 0.5),
-    (1500, 2, 1e-9, 1, 0.01),
-    (1500, 2, 0.02, 1, 0.5),
-    (256, 100, 1e-3, 1, 0.1),
-    (64, 300, 1e-4, 1, 0.5),
-    (8, 100, 1e-9, 1, 0.5),
+  (payload_size, packets, usual, faded_packets, worst, is_hidden) = each(
+    (1500, 1000, 1e-3, 1, 0.5, false),
+    (1500, 300, 1e-4, 1, 0.01, false),
+    (1500, 40, 1e-3, 4, 0.01, false),
+    (1500, 40, 0.02, 3, 0.5, false),
+    (1500, 2, 1e-9, 1, 0.01, false),
+    (1500, 2, 0.02, 1, 0.5, false),
+    (1500, 300, 1e-3, 1, 0.005, true),
+    (1500, 300, 1e-4, 1, 0.001, true),
+    (1500, 40, 1e-3, 4, 0.003, true),
+    (1500, 40, 0.02, 3, 0.06, true),
+    (256, 100, 1e-3, 1, 0.1, true),
+    (64, 300, 1e-4, 1, 0.5, true),
+    (8, 100, 1e-9, 1, 0.5, true),
   )
 
   var rng = random.new(1), held = 0, measured = 0
@@ -142,7 +146,7 @@ test "the bounds hold the mean rate 95 times in 100, even if a fade is too sligh
   expect held >= 57
 
   // Otherwise this would only try the wide bounds of an uneven reading.
-  expect measured >= 30
+  if is_hidden { expect measured >= 30 }
 }
 
 // Short bursts often fall below the lower bound, so the link looks worse than it is. Long ones
@@ -406,4 +410,57 @@ test "that holds 95 times in 100 at each of the limits" {
   }
 
   expect shown >= 190
+}
+
+test "an inverted packet shows in whichever batch it's sent, however the batches are added" {
+  code = Code(1500, 1)
+  inverted_batch = each(0..3)
+  var rng = random.new(1), whole = Tally(1500), lists = List<List<Int>>()
+  for index, packets in [1, 299, 700] {
+    var batch = Tally(1500)
+    for at in 0..packets {
+      mishap: Mishap? = if index == inverted_batch and at == 0 { :inverted } else { none }
+      (one, _) = send(edit rng, code, 1, 1e-3, mishap)
+      batch.add(one)
+      whole.add(one)
+    }
+
+    lists.push(batch.to_list())
+  }
+
+  var sum = Tally(1500)
+  for index in each([0, 1, 2], [0, 2, 1], [1, 0, 2], [1, 2, 0], [2, 0, 1], [2, 1, 0]) {
+    sum.add(Tally.from_list(lists[index]))
+  }
+
+  expect sum == whole and sum.reading() == whole.reading() and sum.reading() is :uneven(_)
+}
+
+// Otherwise an upper bound of 1 would pass the tests above.
+test "a few inverted packets raise the upper bound to under three times the mean rate" {
+  (usual_rate, inverted, truth) = each((1e-2, 10, 1.98e-2), (1e-3, 1, 2e-3))
+  var rng = random.new(each(0..5))
+  var (tally, _) = send(edit rng, Code(1500, 1), 1000 - inverted, usual_rate)
+  tally.add(send(edit rng, Code(1500, 1), inverted, usual_rate, :inverted).0)
+  expect tally.reading() is :uneven(found) and truth < found.high < 3.0 * truth
+}
+
+test "and lost packets are seldom taken for inverted ones" {
+  var rng = random.new(1), kept = 0
+  for _ in 0..100 {
+    var (tally, _) = send(edit rng, Code(500, 1), 500, 1e-6)
+    tally.add(send(edit rng, Code(500, 1), 500, 1e-6, :lost).0)
+    if tally.reading() == Tally.from_counts(500, 1000, tally.counts()).reading() { kept += 1 }
+  }
+
+  expect kept >= 95
+}
+
+test "a tally with any packets that are known only by their totals is read by its totals" {
+  counts = [64, 128, 411, 1495, 7432]
+  var mixed = Tally.from_counts(1500, 999, counts)
+  mixed.add(Code(1500, 1).inspect(Code(1500, 1).encode([0; 1500])))
+  for tally in [Tally.from_counts(1500, 1000, counts), mixed, Tally.from_list(mixed.to_list())] {
+    expect "{tally.reading()}" == "1.00e-3 (9.70e-4 to 1.55e-3)"
+  }
 }

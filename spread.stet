@@ -1,0 +1,98 @@
+// Judges a link by how its failed checks were spread over the packets.
+//
+// On a steady link, each packet's count for a group size is drawn from the same binomial. A fade or
+// an inversion scatters the counts more than that, even where the totals pass for steady.
+
+import ./evidence { Evidence }
+
+// A spread is only used where a packet has this many checks of each size, which takes a payload of
+// 400 bytes. With fewer, one packet says too little about its own rate.
+pub const checks_per_packet = 32
+
+// Each size of a steady link has a packet that stands out this often, at most.
+const false_alarm_chance = 1e-5
+
+// It's too scattered about as often.
+const scatter_sigmas = 4.3
+
+// Its groups have 13 bits, and are the smallest with an odd number, which an inversion fails.
+const odd_level = 2
+
+// An inverted packet fails at least this many of those, over 99 times in 100 at a usual rate of
+// 1e-2.
+const inverted_failures = 24
+
+// A fade is suspected of inversions this often, at most. That only raises its upper bound.
+const suspicion_chance = 0.05
+
+// What one group size showed. `squares` is the sum of the square of each packet's count of failed
+// checks, and `worst` is the largest of those counts.
+pub data Spread { total: Evidence, squares: Int, worst: u8 }
+
+fn Spread.packets(self) -> F64 { F64(@total.checks / checks_per_packet) }
+
+fn Spread.failed_share(self) -> F64 { F64(@total.failed) / F64(@total.checks) }
+
+fn Spread.mean(self) -> F64 { F64(@total.failed) / @packets() }
+
+// The sum of the squared distances from each packet's count to the mean.
+fn Spread.scatter(self) -> F64 { max(F64(@squares) - F64(@total.failed) * @mean(), 0.0) }
+
+// How much more scatter there is than a steady link with the same total would have.
+fn Spread.excess_scatter(self) -> F64 {
+  @scatter() - (@packets() - 1.0) * count_variance(@failed_share())
+}
+
+// How much that varies on a steady link.
+fn Spread.scatter_variance(self) -> F64 {
+  2.0 * (@packets() - 1.0) * count_variance(@failed_share()).powi(2)
+}
+
+// Whether every packet could have had the same error rate. The sizes may include saturated ones.
+pub fn is_steady(sizes: [Spread]) -> Bool {
+  not sizes.any(size => size.has_outlier() or size.is_too_scattered())
+}
+
+// This finds one terrible packet, however many good ones there are.
+fn Spread.has_outlier(self) -> Bool {
+  @packets() * chance_of_at_least(@worst, @failed_share()) < false_alarm_chance
+}
+
+// This finds many packets that are each a little worse than the rest.
+fn Spread.is_too_scattered(self) -> Bool {
+  // With few packets or few failures, the scatter has a long tail. This is Cornish and Fisher's
+  // allowance for it.
+  skew = (scatter_sigmas.powi(2) - 1.0) / 3.0 * (1.0 + 2.0 * count_variance(@failed_share()))
+  @excess_scatter() > scatter_sigmas * @scatter_variance().sqrt() + skew
+}
+
+// The largest share of the packets that may have been inverted, or 0 if there's no sign of any.
+pub fn inverted_share(sizes: [Spread]) -> F64 {
+  odd = sizes.get(odd_level) else return 0.0
+  if odd.worst < inverted_failures { return 0.0 }
+
+  // A packet in a deep fade can fail that many by luck. But it also fails a quarter or more of its
+  // smallest groups, which limits how many such packets there were.
+  faded = odd.packets() * min(4.0 * sizes[0].failed_share(), 1.0)
+  if faded * chance_of_at_least(odd.worst, 0.5) > suspicion_chance { return 0.0 }
+
+  // By Cantelli's inequality, no more of the counts than this can be so far above their mean.
+  distance = F64(inverted_failures) - odd.mean()
+  if distance <= 0.0 { return 1.0 }
+  odd.scatter() / (odd.scatter() + odd.packets() * distance.powi(2))
+}
+
+// The variance of a packet's count, if each check fails with this chance.
+fn count_variance(chance: F64) -> F64 { F64(checks_per_packet) * chance * (1.0 - chance) }
+
+// The chance that a packet has that many failures or more, if each check fails with this chance.
+fn chance_of_at_least(failures: Size, chance: F64) -> F64 {
+  var total = 0.0, ways = 1.0
+  for count in reverse failures..checks_per_packet + 1 {
+    passed = checks_per_packet - count
+    total += ways * chance.powi(count) * (1.0 - chance).powi(passed)
+    ways *= F64(count) / F64(passed + 1)
+  }
+
+  total
+}
