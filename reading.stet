@@ -69,11 +69,11 @@ pub fn from_evidence(sizes: [Evidence], packets: Size) -> Reading {
 }
 
 // Corrects the reading that the totals gave, by how the failures were spread over the packets.
-pub fn refine(by_totals: Reading, sizes: [Spread]) -> Reading {
+pub fn refine(by_totals: Reading, sizes: [Spread], worst_pair: u8) -> Reading {
   claim is_refinement(result, by_totals)
 
   match by_totals {
-    :measured(_) if spread.is_steady(sizes) => by_totals
+    :measured(_) if spread.is_steady(sizes, worst_pair) => by_totals
 
     // Either estimate's bounds allow for any fade, but an inverted packet has more flips than that.
     :measured(found) | :uneven(found) => {

@@ -12,7 +12,11 @@ pub const checks_per_packet = 32
 // Each size of a steady link has a packet that stands out this often, at most.
 const false_alarm_chance = 1e-5
 
-// It's too scattered about as often.
+// A packet that's this unlikely stands out even in the largest tally, where a steady link has one
+// about once in 100 times. At a usual rate of 1e-2, some inverted packets are no less likely.
+const outlier_chance = 1e-17
+
+// Each size of a steady link is too scattered about once in 100,000 readings.
 const scatter_sigmas = 4.3
 
 // Its groups have 13 bits, and are the smallest with an odd number, which an inversion fails.
@@ -49,13 +53,27 @@ fn Spread.scatter_variance(self) -> F64 {
 }
 
 // Whether every packet could have had the same error rate. The sizes may include saturated ones.
-pub fn is_steady(sizes: [Spread]) -> Bool {
+// `worst_pair` is the largest count that any one packet had over the two smallest sizes.
+pub fn is_steady(sizes: [Spread], worst_pair: u8) -> Bool {
   not sizes.any(size => size.has_outlier() or size.is_too_scattered())
+    and not has_outlying_pair(sizes, worst_pair)
 }
 
-// This finds one terrible packet, however many good ones there are.
+// This finds one terrible packet among many good ones.
 fn Spread.has_outlier(self) -> Bool {
-  @packets() * chance_of_at_least(@worst, @failed_share()) < false_alarm_chance
+  stands_out(chance_of_at_least(@worst, @failed_share()), @packets())
+}
+
+// Among billions of packets, a lost one only stands out in two sizes together. Giving all of their
+// checks the mean chance can only make it seem more likely.
+fn has_outlying_pair(sizes: [Spread], worst_pair: u8) -> Bool {
+  [first, second, ..] = sizes else return false
+  chance = (first.failed_share() + second.failed_share()) / 2.0
+  stands_out(chance_of_at_least(worst_pair, chance, 2 * checks_per_packet), first.packets())
+}
+
+fn stands_out(chance: F64, packets: F64) -> Bool {
+  packets * chance < false_alarm_chance or chance < outlier_chance
 }
 
 // This finds many packets that are each a little worse than the rest.
@@ -86,10 +104,10 @@ pub fn inverted_share(sizes: [Spread]) -> F64 {
 fn count_variance(chance: F64) -> F64 { F64(checks_per_packet) * chance * (1.0 - chance) }
 
 // The chance that a packet has that many failures or more, if each check fails with this chance.
-fn chance_of_at_least(failures: Size, chance: F64) -> F64 {
+fn chance_of_at_least(failures: Size, chance: F64, checks: Size = checks_per_packet) -> F64 {
   var total = 0.0, ways = 1.0
-  for count in reverse failures..checks_per_packet + 1 {
-    passed = checks_per_packet - count
+  for count in reverse failures..checks + 1 {
+    passed = checks - count
     total += ways * chance.powi(count) * (1.0 - chance).powi(passed)
     ways *= F64(count) / F64(passed + 1)
   }

@@ -11,8 +11,8 @@ import ./trailer
 // years of ten million packets a second.
 pub const max_packets = 1 << 50
 
-// A whole tally's list starts with its payload size, its packets and whether it has a spread.
-pub const list_header_size = 3
+// A whole tally's list starts with its payload size, `packets`, `has_spread` and `worst_pair`.
+pub const list_header_size = 4
 
 pub type PacketCount = Int where 0 <= it <= max_packets
 
@@ -45,10 +45,14 @@ pub type Tally {
 
   // By level, the largest count of any one packet.
   pub readonly worst: [u8; max_levels],
+
+  // The same for the first two levels together.
+  pub readonly worst_pair: u8,
 }
   claim every level in 0..max_levels { 0 <= @failed[level] <= @packets * @layout.checks_per_level }
   claim every level in @layout.levels..max_levels { @failed[level] == 0 }
   claim @has_spread or @packets > 0
+  claim max(@worst[0], @worst[1]) <= @worst_pair <= @worst[0] + @worst[1]
   claim every level in 0..max_levels {
     known = if @has_spread { @failed[level] } else { 0 }
     is_spread_in_range(@layout, @packets, known, @squares[level], @worst[level])
@@ -113,6 +117,7 @@ inline fn from_totals(layout: Layout, packets: PacketCount, failed: [Int; max_le
     has_spread: packets == 0,
     squares: [0; max_levels],
     worst: [0; max_levels],
+    worst_pair: 0,
   }
 }
 
@@ -122,7 +127,7 @@ pub fn Tally.to_list(self) -> List<Int> {
   claim @is_listed_as(result)
 
   levels = @layout.levels
-  var numbers: List<Int> = [@layout.payload_size, @packets, Int(@has_spread)]
+  var numbers: List<Int> = [@layout.payload_size, @packets, Int(@has_spread), @worst_pair]
   numbers.extend(@failed[..levels])
   numbers.extend(@squares[..levels])
   numbers.append(@worst[..levels].map(worst => Int(worst)))
@@ -133,7 +138,7 @@ pub fn Tally.to_list(self) -> List<Int> {
 pub fn Tally.from_list(numbers: [Int]) -> Tally fails TallyError {
   claim if succeeds { result.is_listed_as(numbers) }
 
-  [size, packets, has_spread, ..] = numbers else fail :impossible_counts
+  [size, packets, has_spread, worst_pair, ..] = numbers else fail :impossible_counts
   payload_size = PayloadSize.of(size) else fail :impossible_counts
   levels = Layout(payload_size).levels
   body = numbers[list_header_size..]
@@ -141,8 +146,8 @@ pub fn Tally.from_list(numbers: [Int]) -> Tally fails TallyError {
 
   totals = Tally.from_counts(payload_size, packets, body[..levels])
   match has_spread {
-    0 if packets > 0 and body[levels..].all(number => number == 0) => totals
-    1 => totals.with_spread(body[levels..2 * levels], body[2 * levels..])
+    0 if packets > 0 and worst_pair == 0 and body[levels..].all(number => number == 0) => totals
+    1 => totals.with_spread(body[levels..2 * levels], body[2 * levels..], worst_pair)
     else => fail :impossible_counts
   }
 }
@@ -153,6 +158,7 @@ pub spec fn Tally.is_listed_as(self, numbers: [Int]) -> Bool {
     and numbers[0] == @layout.payload_size
     and numbers[1] == @packets
     and numbers[2] == Int(@has_spread)
+    and numbers[3] == @worst_pair
     and every level in 0..levels {
       numbers[list_header_size + level] == @failed[level]
         and numbers[list_header_size + levels + level] == @squares[level]
@@ -160,7 +166,8 @@ pub spec fn Tally.is_listed_as(self, numbers: [Int]) -> Bool {
     }
 }
 
-fn Tally.with_spread(self, given_squares: [Int], given_worst: [Int]) -> Tally fails TallyError {
+fn Tally.with_spread(self, given_squares: [Int], given_worst: [Int], worst_pair: Int) -> Tally
+    fails TallyError {
   require given_squares.size == given_worst.size == @layout.levels
 
   var squares = [0; max_levels], worst = [u8(0); max_levels]
@@ -175,7 +182,11 @@ fn Tally.with_spread(self, given_squares: [Int], given_worst: [Int]) -> Tally fa
     worst[level] = u8(most)
   }
 
-  Tally { ..self, has_spread: true, squares, worst }
+  if not (max(worst[0], worst[1]) <= worst_pair <= Int(worst[0]) + worst[1]) {
+    fail :impossible_counts
+  }
+
+  Tally { ..self, has_spread: true, squares, worst, worst_pair: u8(worst_pair) }
 }
 
 // The tally of one packet, from the trailer that its payload calls for and the one that it has.
@@ -199,13 +210,17 @@ pub fn compare_trailers(layout: Layout, expected: [u8], received: [u8]) -> Tally
     worst[level] = u8(count)
   }
 
-  Tally { layout, packets: 1, failed, has_spread: true, squares, worst }
+  worst_pair = worst[0] + worst[1]
+  Tally { layout, packets: 1, failed, has_spread: true, squares, worst, worst_pair }
 }
 
 pub spec fn Tally.is_one_packet(self) -> Bool {
-  @packets == 1 and @has_spread and every level in 0..max_levels {
-    @worst[level] == @failed[level] and @squares[level] == @failed[level] * @failed[level]
-  }
+  @packets == 1
+    and @has_spread
+    and @worst_pair == @failed[0] + @failed[1]
+    and every level in 0..max_levels {
+      @worst[level] == @failed[level] and @squares[level] == @failed[level] * @failed[level]
+    }
 }
 
 // Adds another batch of packets. They may have had a different seed.
@@ -223,6 +238,7 @@ pub fn Tally.add(edit self, other: Tally) fails TallyError {
   }
 
   claim if succeeds { @has_spread == (old @has_spread and other.has_spread) }
+  claim if succeeds and @has_spread { @worst_pair == max(old @worst_pair, other.worst_pair) }
   claim if succeeds and @has_spread {
     every level in 0..max_levels {
       @squares[level] == (old @squares)[level] + other.squares[level]
@@ -240,6 +256,7 @@ pub fn Tally.add(edit self, other: Tally) fails TallyError {
     return
   }
 
+  @worst_pair = max(@worst_pair, other.worst_pair)
   for level in 0..max_levels {
     @squares[level] += other.squares[level]
     @worst[level] = max(@worst[level], other.worst[level])
@@ -288,7 +305,7 @@ pub fn Tally.reading(self) -> Reading {
   by_totals = @reading_by_totals()
   if not @has_spread or @layout.checks_per_level != spread.checks_per_packet { return by_totals }
 
-  reading.refine(by_totals, @spreads())
+  reading.refine(by_totals, @spreads(), @worst_pair)
 }
 
 internal fn Tally.reading_by_totals(self) -> Reading {

@@ -45,7 +45,7 @@ test "a tally that's rebuilt from its counts is the same tally" (
 }
 
 // Three packets, whose largest groups had 1, 2 and 4 failures.
-const three_packets: List<Int> = [1500, 3, 1, 0, 1, 0, 2, 7, 0, 1, 0, 4, 21, 0, 1, 0, 2, 4]
+const three_packets: List<Int> = [1500, 3, 1, 1, 0, 1, 0, 2, 7, 0, 1, 0, 4, 21, 0, 1, 0, 2, 4]
 
 test "a list has the header, the totals, the squares and the worst counts" {
   tally = Tally.from_list(three_packets)
@@ -88,9 +88,19 @@ test "or one whose numbers contradict each other" {
     (9, 1, 7, 6, 1),
   )
 
-  var numbers: List<Int> = [1500, packets, has_spread]
+  var numbers: List<Int> = [1500, packets, has_spread, 0]
   for last in [failed, squares, worst] { numbers.extend([0, 0, 0, 0, last]) }
   expect Tally.from_list(numbers) fails :impossible_counts
+}
+
+test "the worst pair has to match the two smallest sizes" {
+  var numbers = copy three_packets
+  numbers[3] = each(0, 2)
+  expect Tally.from_list(numbers) fails :impossible_counts
+
+  var totals = Tally.from_counts(1500, 3, [0, 1, 0, 2, 7]).to_list()
+  totals[3] = 1
+  expect Tally.from_list(totals) fails :impossible_counts
 }
 
 test "a damaged list is refused, or gives a tally with just those numbers" (edits: [(u8, Int)]) {
