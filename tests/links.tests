@@ -31,12 +31,12 @@ test "the bounds hold the true rate at least 95 times in 100" {
 }
 
 test "many packets give a steady reading, at any rate that can be measured" {
-  // The upper bound is the farther one, since these counts could also hide a fade.
+  // At 0.25, a packet of pure noise looks much like the rest, so the upper bound allows for some.
   (error_rate, packets, most) = each(
-    (1e-5, 20_000, 2.1),
-    (1e-4, 2000, 1.7),
-    (1e-3, 300, 1.8),
-    (0.02, 300, 1.4),
+    (1e-5, 20_000, 1.15),
+    (1e-4, 2000, 1.15),
+    (1e-3, 300, 1.15),
+    (0.02, 300, 1.15),
     (0.25, 300, 1.6),
   )
 
