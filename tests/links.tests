@@ -45,6 +45,21 @@ test "many packets give a steady reading, at any rate that can be measured" {
   expect found.rate < 1.05 * error_rate
 }
 
+test "a steady link's bounds are within 15% of its rate 95 times in 100, however long it runs" {
+  set_time_limit(300s)
+  (error_rate, packets) =
+    each((1e-5, 20_000), (1e-4, 2000), (1e-3, 300), (5e-3, 300), (0.02, 300), (1e-4, 100_000))
+
+  code = Code(1500, 1)
+  var close = 0
+  for seed in 0..100 {
+    :measured(found) = read_noisy_link(code, packets, error_rate, seed) else continue
+    if 0.85 * error_rate < found.low < error_rate < found.high < 1.15 * error_rate { close += 1 }
+  }
+
+  expect close >= 95
+}
+
 test "pure noise is beyond measurement" {
   expect read_noisy_link(Code(1500, 1), 20, 0.5, each(0..10)) == :beyond_measurement
 }
