@@ -9,7 +9,7 @@ import ./evidence { Evidence }
 pub data Estimate { rate: F64, low: F64, high: F64 }
 
 // At this rate, what's received has nothing to do with what was sent.
-const noise_rate = 0.5
+pub const noise_rate = 0.5
 
 // Searches go by ratios, so this stands in for 0. It's far below one flip in the largest tally.
 const tiny_rate = 1e-40
@@ -29,7 +29,7 @@ const scan_ratio = 1.25
 const scan_steps = 410
 
 // Each fade that's tried needs a fit of its own, so that search stops at about three digits.
-const fade_steps = 16
+pub const fade_steps = 16
 
 // Each step of scoring gains several digits.
 const scoring_steps = 4
@@ -50,7 +50,7 @@ pub fn estimate(sizes: [Evidence], packets: Size) -> Estimate {
 }
 
 // Takes it that every packet had the same error rate.
-fn estimate_steady(sizes: [Evidence]) -> Estimate {
+pub fn estimate_steady(sizes: [Evidence]) -> Estimate {
   rate = best_rate(sizes)
   limit = misfit(sizes, rate) + bounds_margin
   low = farthest(rate, 0.0, other => misfit(sizes, other) <= limit)
@@ -208,7 +208,7 @@ fn failure_bound(size: Evidence, end: F64) -> F64 {
 
 // The chance of an odd number of flips in a group, which is (1 - (1 - 2 * rate)^bits) / 2. It's
 // written this way to stay accurate for tiny rates.
-fn failure_chance(group_bits: F64, rate: F64) -> F64 {
+pub fn failure_chance(group_bits: F64, rate: F64) -> F64 {
   -(group_bits * (-2.0 * rate).log1p()).expm1() / 2.0
 }
 
@@ -283,7 +283,7 @@ fn best_rate(sizes: [Evidence]) -> F64 {
 }
 
 // Goes from a value that's plausible toward an end, and returns where values stop being plausible.
-fn farthest(
+pub fn farthest(
   start: F64,
   end: F64,
   is_plausible: fn(F64) -> Bool,

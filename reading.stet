@@ -71,9 +71,13 @@ pub fn from_evidence(sizes: [Evidence], packets: Size) -> Reading {
 // Corrects the reading that the totals gave, by how the failures were spread over the packets.
 pub fn refine(by_totals: Reading, sizes: [Spread], worst_pair: u8) -> Reading {
   claim is_refinement(result, by_totals)
+  claim if result is :measured(found) { is_narrowed(found, by_totals, sizes) }
 
   match by_totals {
-    :measured(_) if spread.is_steady(sizes, worst_pair) => by_totals
+    :measured(found) if spread.is_steady(sizes, worst_pair) => {
+      highest = spread.highest_mean_rate(usable_spreads(sizes))
+      :measured(Estimate { ..found, high: min(found.high, highest) })
+    }
 
     // Either estimate's bounds allow for any fade, but an inverted packet has more flips than that.
     :measured(found) | :uneven(found) => {
@@ -93,6 +97,16 @@ pub spec fn is_refinement(refined: Reading, by_totals: Reading) -> Bool {
     }
     else => identical(refined, by_totals)
   }
+}
+
+// The sizes that are left out have no say in a measured link's closer bound.
+pub spec fn is_narrowed(found: Estimate, by_totals: Reading, sizes: [Spread]) -> Bool {
+  by_totals is :measured(before)
+    and identical(found.high, min(before.high, spread.highest_mean_rate(usable_spreads(sizes))))
+}
+
+pub fn usable_spreads(sizes: [Spread]) -> [Spread] {
+  sizes[..evidence.usable(sizes.map(size => size.total)).size]
 }
 
 // No error rate fails the smallest groups more than half the time. But with one check of each size,

@@ -91,6 +91,39 @@ test "so do counts that one rate explains" {
   expect_sound_reading(payload_size, packets, shares)
 }
 
+type Count = Int where 0 <= it <= 32
+
+// The whole tally of some packets that each had these counts.
+fn copies_of(counts: [Count], packets: Int) -> Tally {
+  header: List<Int> = [1500, packets, 1, counts[0] + counts[1]]
+  failed = counts.map(count => packets * count)
+  squares = counts.map(count => packets * count * count)
+  Tally.from_list(header + failed + squares + counts.map(count => Int(count)))
+}
+
+test "so does any spread of them" (batches: [([Count; 5], u32)], divisor: u8) {
+  var tally = copies_of([0; 5], 1)
+  for (counts, more) in batches {
+    tally.add(copies_of(counts.map(count => Count(count / (Int(divisor) + 1))), Int(more) + 1))
+  }
+
+  if tally.reading() is :measured(found) | :uneven(found) {
+    expect 0.0 <= found.low <= found.rate <= found.high <= 1.0
+    expect (found.rate == 0.0) == tally.is_clean()
+  }
+}
+
+test "a saturated size has no say in the closer upper bound either" {
+  one = copies_of([1, 1, 4, 10, 15], 20).reading()
+  :measured(wide) = reading_of(20, [20, 20, 80, 200, 300]) else panic("not measured")
+  expect one is :measured(close) and close.rate < close.high < wide.high
+  expect copies_of([1, 1, 4, 10, 17], 20).reading() == one
+}
+
+test "a clean link's upper bound is about three flips in all of its bits" {
+  expect "{copies_of([0; 5], 1000).reading()}" == "no errors seen (under 2.94e-7)"
+}
+
 test "there's no estimate until each size has 32 checks" {
   expect Tally(1500).reading() == :too_few_packets
   expect Tally.from_counts(64, 15, [0; 5]).reading() == :too_few_packets

@@ -4,6 +4,7 @@
 // an inversion scatters the counts more than that, even where the totals pass for steady.
 
 import ./evidence { Evidence }
+import ./fit { fade_steps, failure_chance, farthest, noise_rate }
 
 // A spread is only used where a packet has this many checks of each size, which takes a payload of
 // 400 bytes. With fewer, one packet says too little about its own rate.
@@ -29,6 +30,20 @@ const inverted_failures = 24
 // A fade is suspected of inversions this often, at most. That only raises its upper bound.
 const suspicion_chance = 0.05
 
+// A fade is ruled out if its packets would all stay within the worst counts less often than this,
+// or if it would give this many standard deviations more scatter than there is.
+const hiding_chance = 0.02
+const hiding_sigmas = 2.33
+
+// With fewer packets than this, one lucky packet moves the mean too far to rule out a fade.
+const min_packets = 10.0
+
+// Nor is one ruled out above this rate, where a packet of pure noise looks much like the rest.
+const max_rate = 0.1
+
+// This many doublings get from one faded packet to the largest tally.
+const doublings = 50
+
 // What one group size showed. `squares` is the sum of the square of each packet's count of failed
 // checks, and `worst` is the largest of those counts.
 pub data Spread { total: Evidence, squares: Int, worst: u8 }
@@ -38,6 +53,8 @@ fn Spread.packets(self) -> F64 { F64(@total.checks / checks_per_packet) }
 fn Spread.failed_share(self) -> F64 { F64(@total.failed) / F64(@total.checks) }
 
 fn Spread.mean(self) -> F64 { F64(@total.failed) / @packets() }
+
+fn Spread.chance_at(self, rate: F64) -> F64 { failure_chance(@total.group_bits, rate) }
 
 // The sum of the squared distances from each packet's count to the mean.
 fn Spread.scatter(self) -> F64 { max(F64(@squares) - F64(@total.failed) * @mean(), 0.0) }
@@ -98,6 +115,67 @@ pub fn inverted_share(sizes: [Spread]) -> F64 {
   distance = F64(inverted_failures) - odd.mean()
   if distance <= 0.0 { return 1.0 }
   odd.scatter() / (odd.scatter() + odd.packets() * distance.powi(2))
+}
+
+// An upper bound on the mean rate of a link that looks steady. The sizes mustn't be saturated.
+//
+// More of the flips cancel in a faded packet, so a fade has a higher mean rate than a steady link
+// that fails as many checks. This tries fades of each length, each as deep as could go unseen, that
+// fail as many as the worst steady link that fits.
+pub fn highest_mean_rate(sizes: [Spread]) -> F64 {
+  first = sizes.first() else return noise_rate
+  steady = fit.estimate_steady(sizes.map(size => size.total)).high
+  if first.packets() < min_packets or steady > max_rate { return noise_rate }
+
+  allowed = failures_at(sizes, steady)
+  var highest = steady, share = 1.0 / first.packets()
+  for _ in 0..doublings {
+    if share >= 1.0 { break }
+
+    faded = farthest(steady, noise_rate, rate => {
+      // The rest have at most this rate, since fewer of their flips cancel than at the steady one.
+      rest = steady * failures_left(sizes, allowed, share, rate) / allowed
+      rest >= 0.0 and could_hide(sizes, rest, share, rate)
+    }, fade_steps)
+
+    left = failures_left(sizes, allowed, share, faded)
+    usual = farthest(0.0, steady, rate => failures_at(sizes, rate) <= left, fade_steps)
+    highest = max(highest, share * faded + (1.0 - share) * usual)
+    share *= 2.0
+  }
+
+  highest
+}
+
+// The failures that are expected from one check of each size.
+fn failures_at(sizes: [Spread], rate: F64) -> F64 { sizes.sum(size => size.chance_at(rate)) }
+
+// What the other packets must have, for a fade's failures to average `allowed`.
+fn failures_left(sizes: [Spread], allowed: F64, share: F64, faded: F64) -> F64 {
+  (allowed - share * failures_at(sizes, faded)) / (1.0 - share)
+}
+
+// Whether a share of these packets could have had the `faded` rate, and the rest the `usual` one.
+fn could_hide(sizes: [Spread], usual: F64, share: F64, faded: F64) -> Bool {
+  var chance = 1.0
+  for size in sizes {
+    if not size.has_scatter_for(usual, share, faded) { return false }
+
+    // Even the packet that had the worst count would stay within it only half the time, so that
+    // much isn't held against a fade.
+    within = max(1.0 - chance_of_at_least(Int(size.worst) + 1, size.chance_at(faded)), 0.0)
+    chance *= min(2.0 * within.pow(share * size.packets()), 1.0)
+  }
+
+  chance >= hiding_chance
+}
+
+fn Spread.has_scatter_for(self, usual: F64, share: F64, faded: F64) -> Bool {
+  chance = @chance_at(faded)
+  chance_variance = share * (1.0 - share) * (chance - @chance_at(usual)).powi(2)
+  expected = @packets() * F64(checks_per_packet * (checks_per_packet - 1)) * chance_variance
+  variance = @scatter_variance() + 4.0 * count_variance(chance) * expected
+  expected <= max(@excess_scatter(), 0.0) + hiding_sigmas * variance.sqrt()
 }
 
 // The variance of a packet's count, if each check fails with this chance.

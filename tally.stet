@@ -301,6 +301,10 @@ pub fn Tally.reading(self) -> Reading {
 
   claim reading.is_refinement(result, @reading_by_totals())
   claim if not @has_spread { identical(result, @reading_by_totals()) }
+  claim if result is :measured(found) {
+    identical(result, @reading_by_totals())
+      or reading.is_narrowed(found, @reading_by_totals(), @spreads())
+  }
 
   by_totals = @reading_by_totals()
   if not @has_spread or @layout.checks_per_level != spread.checks_per_packet { return by_totals }
@@ -320,7 +324,7 @@ internal fn Tally.reading_by_totals(self) -> Reading {
   reading.from_evidence(@evidence(), @packets)
 }
 
-fn Tally.spreads(self) -> List<Spread> {
+internal fn Tally.spreads(self) -> List<Spread> {
   totals = @evidence()
   List.filled_by(totals.size, level => {
     Spread { total: totals[level], squares: @squares[level], worst: @worst[level] }

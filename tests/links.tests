@@ -164,6 +164,31 @@ test "the bounds hold the mean rate 95 times in 100, even if a fade is too sligh
   if is_hidden { expect measured >= 30 }
 }
 
+// A bound that took a steady-looking link to be steady would miss about half of these.
+test "so do the close bounds, on the deepest fades that often pass for steady" {
+  (payload_size, packets, usual, faded_packets, worst) = each(
+    (500, 10, 2e-3, 1, 0.03),
+    (1500, 10, 1e-3, 1, 8e-3),
+    (1500, 10, 1e-3, 5, 8e-3),
+    (1500, 10, 0.01, 1, 0.08),
+    (1500, 40, 1e-3, 4, 5e-3),
+    (500, 200, 5e-3, 20, 0.015),
+  )
+
+  var rng = random.new(1), held = 0, measured = 0
+  for _ in 0..500 {
+    (reading, truth) = read_damaged(packets, (index, edit packet) => {
+      link.add_noise(edit rng, edit packet, if index < faded_packets { worst } else { usual })
+    }, payload_size)
+
+    :measured(found) = reading else continue
+    measured += 1
+    if found.low <= truth <= found.high { held += 1 }
+  }
+
+  expect measured >= 150 and 100 * held >= 95 * measured
+}
+
 // Short bursts often fall below the lower bound, so the link looks worse than it is. Long ones
 // seldom reach the trailer, so the smallest groups see only half of their share of the flips.
 test "bursts that are too few to show stay under the upper bound, or if long, under twice that" {
