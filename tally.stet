@@ -109,7 +109,10 @@ pub fn Tally.from_counts(payload_size: PayloadSize, packets: Int, counts: [Int])
 }
 
 // With no packets, nothing is unknown, so adding such a tally to another changes nothing.
-inline fn from_totals(layout: Layout, packets: PacketCount, failed: [Int; max_levels]) -> Tally {
+fn from_totals(layout: Layout, packets: PacketCount, failed: [Int; max_levels]) -> Tally {
+  proved require every count in failed { 0 <= count <= packets * layout.checks_per_level }
+  proved require every level in layout.levels..max_levels { failed[level] == 0 }
+
   Tally {
     layout,
     packets,
