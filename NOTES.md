@@ -20,7 +20,10 @@
 - If the smallest groups fail 75% of the time or more, in at least 32 checks, the link is beyond measurement whatever the other sizes show.
 - A reading never gives a rate of 0 if any check failed. If only sizes that were left out saw damage, it's uneven.
 - Sizes that are left out still count toward calling a link uneven, and toward the least that an uneven estimate can be. They never lower its rate, and raise it to no more than one flip for each failed check.
-- An uneven reading's upper bound comes from the smallest groups, unless the counts rule out a fade: a size clearly fails more than half the time, or more often for each of its bits than a smaller one. The bound is then about twice the largest share of checks that any size fails, and at most 1.
+- Where the totals alone are uneven, the upper bound comes from the smallest groups, unless the counts rule out a fade: a size clearly fails more than half the time, or more often for each of its bits than a smaller one. The bound is then about twice the largest share of checks that any size fails, and at most 1.
+- Where only the spread shows that a link is uneven, it keeps the estimate that its totals give.
+- In both cases, if a packet looks inverted, the upper bound goes up by the largest share of packets that could be.
+- Payloads of under 400 bytes are read by their totals alone.
 - If every size fails about half the time, the link is beyond measurement even with fewer than 32 checks of each. An empty tally has too few packets.
 - Up to seven spare bits at the end of a short trailer aren't checked. They're always sent as those bits of 0x55.
 - A payload has at least one byte. Under 8 bytes, the seed makes no difference.

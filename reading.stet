@@ -7,8 +7,8 @@ import ./spread { Spread }
 // With fewer checks of each size than this, a saturated size passes for a good one too often.
 const min_checks = 32
 
-// `uneven` means that no single rate explains the counts, as when the link fades or drops out. Its
-// estimate is a rough one of the mean rate, with wide bounds.
+// `uneven` means that no single rate explains the counts, as when the link fades, or loses or
+// inverts a packet. Its estimate is a rough one of the mean rate, with wide bounds.
 pub type Reading = too_few_packets | measured(Estimate) | uneven(Estimate) | beyond_measurement
 
 Reading is Shown {

@@ -14,7 +14,7 @@ pub const checks_per_packet = 32
 const false_alarm_chance = 1e-5
 
 // A packet that's this unlikely stands out even in the largest tally, where a steady link has one
-// about once in 100 times. At a usual rate of 1e-2, some inverted packets are no less likely.
+// about once in 100 times. At a usual rate of 1e-2, 97 inverted packets in 100 are this unlikely.
 const outlier_chance = 1e-17
 
 // Each size of a steady link is too scattered about once in 100,000 readings.

@@ -23,6 +23,10 @@ fn main() {
     bench.time("new code 1500", timing.inputs([u64(1), 2]), seed => Code(1500, seed).packet_size())
     noisy = Tally.from_counts(1500, 100, [63, 124, 370, 1005, 1600])
     bench.time("reading", timing.inputs([noisy]), tally => tally.reading())
+    steady = Tally.from_list([
+      1500, 300, 1, 3, 19, 38, 123, 448, 2229, 21, 42, 171, 1100, 18271, 2, 2, 3, 6, 15,
+    ])
+    bench.time("reading with a spread", timing.inputs([steady]), tally => tally.reading())
   })
 
   Console.print(report.text())
