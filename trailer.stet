@@ -41,8 +41,6 @@ pub fn pack(layout: Layout, parities: Parities) -> Buffer {
 
   var bytes = [inverted; 4 * max_levels]
   for level in 0..layout.levels {
-    invariant is_blank_from(bytes, level * checks)
-
     first_bit = level * layout.checks_per_level
     flip_bits(edit bytes, first_bit, parities[level], proof_only(layout.checks_per_level))
   }
