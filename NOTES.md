@@ -9,6 +9,8 @@
 6. The checks cost me only a few percent of extra bits.
 7. A few lost or inverted packets don't pass for a steady link. Take ten packets or more, with payloads of 500 bytes or more, on a link whose usual rate is at most 1e-2. If from one to half of them are inverted or lost to pure noise, the reading is uneven and its bounds hold the mean rate, at least 95 times in 100.
 8. The packet format stays, byte for byte, or the two ends of a link won't agree. That includes the draws from the seed, the order of the checks, the inverting of every other one, and the spare bits.
+9. A meter's tally is exactly the sum of the ticks in its span, in all that a tally keeps. A tick that has left leaves no trace in it.
+10. If one reading is better than another, that one is worse than it, and none is better than itself.
 
 ## Other rules
 - Groups don't overlap, so the largest share out whatever bits the smaller ones leave.
@@ -27,3 +29,14 @@
 - If every size fails about half the time, the link is beyond measurement even with fewer than 32 checks of each. An empty tally has too few packets.
 - Up to seven spare bits at the end of a short trailer aren't checked. They're always sent as those bits of 0x55.
 - A payload has at least one byte. Under 8 bytes, the seed makes no difference.
+- A meter has a memory of 1 to 10,000 ticks, and uses the newest ones. After a tick, its span is at least 1, at most the memory, and at most one more than before.
+- A tick with another payload size, or over 2^36 packets, is refused. It changes nothing, and takes no number.
+- After three empty ticks in a row, no earlier tick stays in the span.
+- Given whole tallies, a meter does each of these at least 95 times in 100. All but the first are for 1,500-byte payloads and 100 packets a tick.
+  - Over 600 ticks of a steady link, of any payload size and with packets in every tick, no tick leaves the span except by age.
+  - After 20 steady ticks or more, every tick from before a step has left within 3 ticks if it's tenfold or more, between 1e-5 and pure noise, and within 10 if it's twofold, between 1e-4 and 0.1.
+  - While the rate drifts by up to 5% a tick, between 1e-4 and 1e-2, the estimate is within a factor of 1.5 of that tick's rate.
+  - At a usual rate of 1e-5 to 1e-2, with one packet in 1,000 lost or inverted, it settles as on a steady link, and follows a tenfold step within 10 ticks.
+- A reading with an estimate is better than another if its upper bound is under the other's lower bound, or under 0.2 if the other is beyond measurement. Worse is the reverse, and all else is unclear.
+- A meter's best is the reading with the lowest upper bound that it has given, and the earliest wins a tie. It outlasts the memory. With no best, the comparison is unclear.
+- A tick takes under 5 ms at any memory, and a full meter stops growing.
