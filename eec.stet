@@ -17,6 +17,7 @@ import ./trailer
 pub type Group = groups.Group
 
 pub type Reading = reading.Reading
+pub type Comparison = reading.Comparison
 pub type Estimate = fit.Estimate
 pub type Evidence = evidence.Evidence
 pub type ChecksPerLevel = layout.ChecksPerLevel

@@ -2,7 +2,7 @@
 
 part proofs/damage
 
-import ./eec { Code, Tally }
+import ./eec { Code, Reading, Tally }
 import ./groups { Group, is_odd, is_set }
 
 pub fn undamaged_packets_are_clean(code: Code, payload: [u8]) -> Bool {
@@ -149,4 +149,10 @@ pub fn rebuilt_totals_are_the_same(tally: Tally) -> Bool {
   rebuilt.layout == tally.layout
     and rebuilt.packets == tally.packets
     and rebuilt.failed == tally.failed
+}
+
+// These hold even for estimates that a caller has made up.
+pub proof fn worse_is_the_reverse_of_better(a: Reading, b: Reading) {
+  claim (a.compare(b) is :better) == (b.compare(a) is :worse)
+  claim a.compare(a) is :unclear
 }

@@ -7,6 +7,9 @@ import ./spread { Spread }
 // With fewer checks of each size than this, a saturated size passes for a good one too often.
 const min_checks = 32
 
+// A link that's beyond measurement is taken to have at least this rate.
+const least_unmeasured_rate = 0.2
+
 // `uneven` means that no single rate explains the counts, as when the link fades, or loses or
 // inverts a packet. Its estimate is a rough one of the mean rate, with wide bounds.
 pub type Reading = too_few_packets | measured(Estimate) | uneven(Estimate) | beyond_measurement
@@ -19,6 +22,47 @@ Reading is Shown {
       :uneven(estimate) => "uneven, roughly {describe(estimate)}"
       :beyond_measurement => "beyond measurement"
     }
+  }
+}
+
+pub type Comparison = better | worse | unclear
+
+// The estimate of a measured or an uneven reading.
+pub fn Reading.estimate(self) -> Estimate? {
+  match self {
+    :measured(found) | :uneven(found) => found
+    :too_few_packets | :beyond_measurement => none
+  }
+}
+
+// Whether this reading shows a clearly better or worse link than the other does.
+pub fn Reading.compare(self, other: Reading) -> Comparison {
+  claim (result is :better) == (is_clear_of(self, other) and not is_clear_of(other, self))
+  claim (result is :worse) == (is_clear_of(other, self) and not is_clear_of(self, other))
+
+  match (@is_under(other), other.is_under(self)) {
+    (true, false) => :better
+    (false, true) => :worse
+
+    // Each is only under the other if a caller has made an estimate with its bounds out of order.
+    (false, false) | (true, true) => :unclear
+  }
+}
+
+pub spec fn is_clear_of(lower: Reading, higher: Reading) -> Bool {
+  match (lower, higher) {
+    (:measured(a) | :uneven(a), :measured(b) | :uneven(b)) => a.high < b.low
+    (:measured(a) | :uneven(a), :beyond_measurement) => a.high < 0.2
+    else => false
+  }
+}
+
+fn Reading.is_under(self, other: Reading) -> Bool {
+  found = @estimate() else return false
+  match other {
+    :measured(theirs) | :uneven(theirs) => found.high < theirs.low
+    :beyond_measurement => found.high < least_unmeasured_rate
+    :too_few_packets => false
   }
 }
 
