@@ -9,6 +9,7 @@ import ./evidence
 import ./fit
 import ./groups { is_odd, is_set }
 import ./layout
+import ./meter
 import ./reading
 import ./sampler { Sampler }
 import ./tally
@@ -27,6 +28,9 @@ pub type Layout = layout.Layout
 pub type PacketCount = tally.PacketCount
 pub type Tally = tally.Tally
 pub type TallyError = tally.TallyError
+pub type Meter = meter.Meter
+pub type Memory = meter.Memory
+pub type TickError = meter.TickError
 
 // A payload or a packet doesn't have the number of bytes that its Code is for.
 pub data WrongSize { expected: Size, actual: Size }

@@ -1,0 +1,78 @@
+// A live reading, from the newest ticks of a clock.
+
+import ./layout { PayloadSize }
+import ./reading { Reading }
+import ./tally { Tally }
+import ./ticks { can_sum, is_sum_of, max_memory, max_tick_packets }
+
+// The most ticks that a meter uses.
+pub type Memory = Int where 1 <= it <= max_memory
+
+pub type TickError = different_payload_size | too_many_packets
+
+TickError is Shown {
+  fn text(self) -> Text {
+    match self {
+      :different_payload_size => "the tick and the meter are for payloads of different sizes"
+      :too_many_packets => "a tick holds at most 2^36 packets"
+    }
+  }
+}
+
+pub type Meter {
+  pub readonly memory: Memory,
+
+  // The number of the newest tick, or 0 before the first.
+  pub readonly last_tick: Int,
+
+  // The ticks in the span, oldest first.
+  kept: List<Tally>,
+
+  // Their sum, and its reading.
+  pub readonly tally: Tally,
+  pub readonly reading: Reading,
+}
+  claim @kept.size <= min(@memory, @last_tick) and can_sum(@tally.layout, @kept)
+  claim is_sum_of(@tally, @kept)
+  claim identical(@reading, @tally.reading())
+
+Meter is Equal
+
+pub fn Meter.new(payload_size: PayloadSize, memory: Memory) -> Meter {
+  claim result.tally.layout.payload_size == payload_size and result.memory == memory
+  claim result.last_tick == 0 and result.span() == 0 and result.tally.packets == 0
+
+  empty = Tally(payload_size)
+  Meter { memory, last_tick: 0, kept: [], tally: empty, reading: empty.reading() }
+}
+
+// How many of the newest ticks the meter uses.
+pub fn Meter.span(self) -> Size { @kept.size }
+
+// Takes the tally of the packets that came since the last tick, if any did.
+pub fn Meter.tick(edit self, newest: Tally) fails TickError {
+  require @last_tick < Int.max_value()
+
+  spec offered = old @kept + [newest]
+
+  claim terminates
+  claim fails
+    == (newest.layout.payload_size != old @tally.layout.payload_size or newest.packets > 1 << 36)
+  claim if fails { identical(self, old self) }
+  claim @memory == old @memory and @tally.layout == old @tally.layout
+  claim if succeeds { @last_tick == old @last_tick + 1 }
+  claim if succeeds {
+    1 <= @span() <= offered.size and @kept == offered[offered.size - @span()..]
+  }
+
+  if newest.layout != @tally.layout { fail :different_payload_size }
+  if newest.packets > max_tick_packets { fail :too_many_packets }
+
+  @last_tick += 1
+  if @kept.size == @memory { @kept.remove(0) }
+  @kept.push(newest)
+
+  // A worst count can't be taken back out of a tally, so the span is added up afresh.
+  @tally = ticks.sum(@tally.layout, @kept)
+  @reading = @tally.reading()
+}

@@ -1,0 +1,88 @@
+// The meter's exact rules.
+
+import eec { Code, Meter, Tally }
+import random
+import ./traffic { send, sum_of, totals_of, undamaged }
+
+test "a new meter has a span of 0 and an empty tally" {
+  meter = Meter(1500, each(1, 600, 10_000))
+  expect meter.span() == 0 and meter.last_tick == 0
+  expect meter.tally == Tally(1500) and meter.reading == :too_few_packets
+}
+
+test "a lost packet makes the reading uneven until its tick is too old, and then leaves no trace" {
+  code = Code(1500, 1)
+  var rng = random.new(1), held = 0
+  for _ in 0..100 {
+    var ticks =
+      List.filled_by(100, at => send(edit rng, code, if at == 29 { 99 } else { 100 }, 1e-4))
+    ticks[29].add(code.inspect(rng.bytes(code.packet_size())))
+
+    var meter = Meter(1500, 50)
+    for tick in ticks[..79] { meter.tick(tick) }
+    was_uneven = meter.span() == 50 and meter.reading is :uneven(_)
+    expect meter.tally == sum_of(ticks[79 - meter.span()..79])
+
+    meter.tick(ticks[79])
+    if was_uneven and meter.span() == 50 and meter.reading is :measured(_) { held += 1 }
+    expect meter.tally == sum_of(ticks[80 - meter.span()..80])
+  }
+
+  expect held >= 95
+}
+
+test "a tick that's known only by its totals leaves no trace, and nor does one that's refused" {
+  var meter = Meter(1500, 2)
+  meter.tick(totals_of(undamaged(100)))
+  meter.tick(undamaged(100))
+  expect meter.tally == Tally.from_counts(1500, 200, [0; 5]) and not meter.tally.has_spread
+  meter.tick(undamaged(100))
+  expect meter.tally == undamaged(200)
+
+  before = copy meter
+  expect meter.tick(Tally(64)) fails :different_payload_size
+  expect meter.tick(Tally.from_counts(1500, (1 << 36) + 1, [0; 5])) fails :too_many_packets
+  expect meter == before
+  meter.tick(undamaged(100))
+  expect meter.last_tick == 4
+}
+
+test "the longest memory holds the largest ticks" {
+  set_time_limit(120s)
+  largest = Tally.from_counts(1500, 1 << 36, [16 << 36; 5])
+  var meter = Meter(1500, 10_000)
+  for _ in 0..10_001 { meter.tick(largest) }
+  expect meter.span() == 10_000 and meter.tally.packets == 10_000 << 36
+}
+
+type Quality = clean | fair | poor | noise
+type Traffic = silence | whole(u8, Quality) | totals(u8, Quality)
+type Run = List<Traffic> where it.size <= 40
+type ShortMemory = Int where 1 <= it <= 12
+
+table rate_of(quality: Quality) -> F64 {
+  :clean => 0.0
+  :fair  => 1e-4
+  :poor  => 1e-2
+  :noise => 0.5
+}
+
+fn tally_of(edit rng: random.Rng, traffic: Traffic) -> Tally {
+  match traffic {
+    :silence => Tally(1500)
+    :whole(packets, quality) => send(edit rng, Code(1500, 1), packets % 16, rate_of(quality))
+    :totals(packets, quality) => totals_of(tally_of(edit rng, :whole(packets, quality)))
+  }
+}
+
+test "a meter agrees with a plain list of all its ticks" (memory: ShortMemory, run: Run) {
+  var rng = random.new(1), meter = Meter(1500, memory), ticks = List<Tally>()
+  for traffic in run {
+    span_before = meter.span()
+    ticks.push(tally_of(edit rng, traffic))
+    meter.tick(ticks[ticks.size - 1])
+    expect meter.last_tick == ticks.size and 1 <= meter.span() <= min(memory, span_before + 1)
+    expect meter.tally == sum_of(ticks.last_items(meter.span()))
+    expect meter.reading == meter.tally.reading()
+  }
+}
