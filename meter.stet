@@ -5,6 +5,9 @@ import ./reading { Reading }
 import ./tally { Tally }
 import ./ticks { can_sum, is_sum_of, max_memory, max_tick_packets }
 
+// After this many empty ticks in a row, the link is silent, and earlier ticks say nothing about it.
+const silent_ticks = 3
+
 // The most ticks that a meter uses.
 pub type Memory = Int where 1 <= it <= max_memory
 
@@ -65,14 +68,28 @@ pub fn Meter.tick(edit self, newest: Tally) fails TickError {
     1 <= @span() <= offered.size and @kept == offered[offered.size - @span()..]
   }
 
+  // A silent link doesn't keep its last good rate.
+  claim if succeeds
+      and offered.size >= 3
+      and every tick in offered[offered.size - 3..] { tick.packets == 0 } {
+    @span() <= 3 and @tally.packets == 0 and @reading is :too_few_packets
+  }
+
   if newest.layout != @tally.layout { fail :different_payload_size }
   if newest.packets > max_tick_packets { fail :too_many_packets }
 
   @last_tick += 1
   if @kept.size == @memory { @kept.remove(0) }
   @kept.push(newest)
+  @kept.remove_range(0, count_stale(@kept))
 
   // A worst count can't be taken back out of a tally, so the span is added up afresh.
   @tally = ticks.sum(@tally.layout, @kept)
   @reading = @tally.reading()
+}
+
+// How many of the oldest ticks no longer describe the link.
+fn count_stale(kept: [Tally]) -> Size {
+  latest = kept.last_items(silent_ticks)
+  if latest.all(tick => tick.packets == 0) { kept.size - latest.size } else { 0 }
 }

@@ -31,6 +31,24 @@ test "a lost packet makes the reading uneven until its tick is too old, and then
   expect held >= 95
 }
 
+test "after three empty ticks there are too few packets, and the next tick starts afresh" {
+  var meter = Meter(1500, 600)
+  for _ in 0..20 { meter.tick(undamaged(100)) }
+  for _ in 0..each(3, 4, 50) { meter.tick(Tally(1500)) }
+  expect meter.reading == :too_few_packets and meter.span() == 3
+  meter.tick(undamaged(100))
+  expect meter.tally == undamaged(100)
+}
+
+test "shorter gaps lose nothing" {
+  var meter = Meter(1500, 600)
+  for at in 0..30 {
+    meter.tick(undamaged(if at % 3 == 0 { 100 } else { 0 }))
+  }
+
+  expect meter.span() == 30 and meter.tally == undamaged(1000)
+}
+
 test "a tick that's known only by its totals leaves no trace, and nor does one that's refused" {
   var meter = Meter(1500, 2)
   meter.tick(totals_of(undamaged(100)))
@@ -84,5 +102,8 @@ test "a meter agrees with a plain list of all its ticks" (memory: ShortMemory, r
     expect meter.last_tick == ticks.size and 1 <= meter.span() <= min(memory, span_before + 1)
     expect meter.tally == sum_of(ticks.last_items(meter.span()))
     expect meter.reading == meter.tally.reading()
+    for start in ticks.size - meter.span() + 1..ticks.size - 2 {
+      expect ticks[start..start + 3].any(tick => tick.packets > 0)
+    }
   }
 }
