@@ -30,6 +30,7 @@ pub type Tally = tally.Tally
 pub type TallyError = tally.TallyError
 pub type Meter = meter.Meter
 pub type Memory = meter.Memory
+pub type Best = meter.Best
 pub type TickError = meter.TickError
 
 // A payload or a packet doesn't have the number of bytes that its Code is for.

@@ -1,7 +1,7 @@
 // A live reading, from the newest ticks of a clock.
 
 import ./layout { PayloadSize }
-import ./reading { Reading }
+import ./reading { Comparison, Reading }
 import ./tally { Tally }
 import ./ticks { can_sum, is_sum_of, max_memory, max_tick_packets }
 
@@ -22,6 +22,9 @@ TickError is Shown {
   }
 }
 
+// A reading with an estimate, and the number of the tick after which the meter gave it.
+pub data Best { tick: Int, reading: Reading }
+
 pub type Meter {
   pub readonly memory: Memory,
 
@@ -34,23 +37,39 @@ pub type Meter {
   // Their sum, and its reading.
   pub readonly tally: Tally,
   pub readonly reading: Reading,
+
+  // Of all its readings with an estimate, the first to have the lowest upper bound.
+  pub readonly best: Best?,
 }
   claim @kept.size <= min(@memory, @last_tick) and can_sum(@tally.layout, @kept)
   claim is_sum_of(@tally, @kept)
   claim identical(@reading, @tally.reading())
+  claim if @best is some(best) { best.reading is :measured(_) | :uneven(_) }
+
+  // Whenever there's an estimate, there's a best, and its upper bound is no higher.
+  claim not beats(@reading, @best)
 
 Meter is Equal
 
 pub fn Meter.new(payload_size: PayloadSize, memory: Memory) -> Meter {
   claim result.tally.layout.payload_size == payload_size and result.memory == memory
   claim result.last_tick == 0 and result.span() == 0 and result.tally.packets == 0
+  claim result.best is none
 
   empty = Tally(payload_size)
-  Meter { memory, last_tick: 0, kept: [], tally: empty, reading: empty.reading() }
+  Meter { memory, last_tick: 0, kept: [], tally: empty, reading: empty.reading(), best: none }
 }
 
 // How many of the newest ticks the meter uses.
 pub fn Meter.span(self) -> Size { @kept.size }
+
+// How the present reading compares with the best.
+pub fn Meter.comparison(self) -> Comparison {
+  claim result == if @best is some(best) { @reading.compare(best.reading) } else { :unclear }
+
+  best = @best else return :unclear
+  @reading.compare(best.reading)
+}
 
 // Takes the tally of the packets that came since the last tick, if any did.
 pub fn Meter.tick(edit self, newest: Tally) fails TickError {
@@ -66,6 +85,11 @@ pub fn Meter.tick(edit self, newest: Tally) fails TickError {
   claim if succeeds { @last_tick == old @last_tick + 1 }
   claim if succeeds {
     1 <= @span() <= offered.size and @kept == offered[offered.size - @span()..]
+  }
+
+  claim if succeeds {
+    present = Best { tick: @last_tick, reading: @reading }
+    identical(@best, if beats(@reading, old @best) { present } else { old @best })
   }
 
   // A silent link doesn't keep its last good rate.
@@ -86,6 +110,19 @@ pub fn Meter.tick(edit self, newest: Tally) fails TickError {
   // A worst count can't be taken back out of a tally, so the span is added up afresh.
   @tally = ticks.sum(@tally.layout, @kept)
   @reading = @tally.reading()
+  if is_new_best(@reading, @best) { @best = Best { tick: @last_tick, reading: @reading } }
+}
+
+spec fn beats(reading: Reading, best: Best?) -> Bool {
+  :measured(found) | :uneven(found) = reading else return false
+  record = best else return true
+  record.reading is :measured(lowest) | :uneven(lowest) and found.high < lowest.high
+}
+
+fn is_new_best(reading: Reading, best: Best?) -> Bool {
+  found = reading.estimate() else return false
+  lowest = best?.reading.estimate() else return true
+  found.high < lowest.high
 }
 
 // How many of the oldest ticks no longer describe the link.

@@ -1,6 +1,6 @@
 // The meter's exact rules.
 
-import eec { Code, Meter, Tally }
+import eec { Best, Code, Meter, Tally }
 import random
 import ./traffic { send, sum_of, totals_of, undamaged }
 
@@ -8,6 +8,7 @@ test "a new meter has a span of 0 and an empty tally" {
   meter = Meter(1500, each(1, 600, 10_000))
   expect meter.span() == 0 and meter.last_tick == 0
   expect meter.tally == Tally(1500) and meter.reading == :too_few_packets
+  expect meter.best is none and meter.comparison() == :unclear
 }
 
 test "a lost packet makes the reading uneven until its tick is too old, and then leaves no trace" {
@@ -36,8 +37,34 @@ test "after three empty ticks there are too few packets, and the next tick start
   for _ in 0..20 { meter.tick(undamaged(100)) }
   for _ in 0..each(3, 4, 50) { meter.tick(Tally(1500)) }
   expect meter.reading == :too_few_packets and meter.span() == 3
+  expect meter.best == Best { tick: 20, reading: undamaged(2000).reading() }
+  expect meter.comparison() == :unclear
   meter.tick(undamaged(100))
   expect meter.tally == undamaged(100)
+}
+
+test "the best outlasts the memory, and the earliest wins a tie" {
+  var meter = Meter(1500, 2)
+  for _ in 0..5 { meter.tick(undamaged(100)) }
+  for _ in 0..5 {
+    meter.tick(Tally.from_counts(1500, 1000, [64, 128, 411, 1495, 7432]))
+  }
+
+  expect meter.best == Best { tick: 2, reading: undamaged(200).reading() }
+  expect meter.comparison() == :worse
+}
+
+test "an uneven reading can be the best" {
+  var meter = Meter(1500, 1)
+  meter.tick(Tally.from_counts(1500, 100, [320, 400, 500, 700, 1300]))
+  expect meter.best is some(best) and best.tick == 1 and best.reading is :uneven(_)
+}
+
+test "a link that's always beyond measurement has no best" {
+  var meter = Meter(1500, 600)
+  for _ in 0..5 { meter.tick(Tally.from_counts(1500, 1000, [16_000; 5])) }
+  expect meter.reading == :beyond_measurement
+  expect meter.best is none and meter.comparison() == :unclear
 }
 
 test "shorter gaps lose nothing" {
@@ -95,6 +122,7 @@ fn tally_of(edit rng: random.Rng, traffic: Traffic) -> Tally {
 
 test "a meter agrees with a plain list of all its ticks" (memory: ShortMemory, run: Run) {
   var rng = random.new(1), meter = Meter(1500, memory), ticks = List<Tally>()
+  var estimates = List<(F64, Best)>()
   for traffic in run {
     span_before = meter.span()
     ticks.push(tally_of(edit rng, traffic))
@@ -105,5 +133,14 @@ test "a meter agrees with a plain list of all its ticks" (memory: ShortMemory, r
     for start in ticks.size - meter.span() + 1..ticks.size - 2 {
       expect ticks[start..start + 3].any(tick => tick.packets > 0)
     }
+
+    if meter.reading is :measured(found) | :uneven(found) {
+      estimates.push((found.high, Best { tick: ticks.size, reading: meter.reading }))
+    }
+
+    expect meter.best == estimates.min_by(((high, best)) => (high, best.tick))?.1
+
+    // Otherwise the crew would be sent back to a worse position than they have.
+    expect meter.comparison() != :better
   }
 }
