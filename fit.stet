@@ -227,7 +227,8 @@ fn misfit(sizes: [Evidence], rate: F64) -> F64 {
   total
 }
 
-fn deviance(size: Evidence, chance: F64) -> F64 {
+// How badly a chance of failing explains one size's count.
+pub fn deviance(size: Evidence, chance: F64) -> F64 {
   expected = F64(size.checks) * chance
   surplus = F64(size.failed) - expected
   failing = log_ratio(size.failed, expected, surplus)

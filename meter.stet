@@ -1,6 +1,7 @@
-// A live reading, from the newest ticks of a clock.
+// A live reading, from the ticks of a clock since the link last changed.
 
-import ./layout { PayloadSize }
+import ./layout { Layout, PayloadSize }
+import ./moves
 import ./reading { Comparison, Reading }
 import ./tally { Tally }
 import ./ticks { can_sum, is_sum_of, max_memory, max_tick_packets }
@@ -105,7 +106,7 @@ pub fn Meter.tick(edit self, newest: Tally) fails TickError {
   @last_tick += 1
   if @kept.size == @memory { @kept.remove(0) }
   @kept.push(newest)
-  @kept.remove_range(0, count_stale(@kept))
+  @kept.remove_range(0, count_stale(@tally.layout, @kept))
 
   // A worst count can't be taken back out of a tally, so the span is added up afresh.
   @tally = ticks.sum(@tally.layout, @kept)
@@ -126,7 +127,11 @@ fn is_new_best(reading: Reading, best: Best?) -> Bool {
 }
 
 // How many of the oldest ticks no longer describe the link.
-fn count_stale(kept: [Tally]) -> Size {
+fn count_stale(layout: Layout, kept: [Tally]) -> Size {
+  proved require can_sum(layout, kept)
+
   latest = kept.last_items(silent_ticks)
-  if latest.all(tick => tick.packets == 0) { kept.size - latest.size } else { 0 }
+  if latest.all(tick => tick.packets == 0) { return kept.size - latest.size }
+
+  moves.ticks_before_move(layout, kept)
 }

@@ -1,0 +1,82 @@
+// Finds where the link changed, in a run of ticks.
+//
+// It splits the run in many places, and asks of each group size whether the older and the newer
+// packets failed it equally often.
+
+import ./fit
+import ./layout { Layout }
+import ./tally { Tally }
+import ./ticks { can_sum, max_tick_packets }
+
+// It takes this much contrast to show a move. On a steady link a contrast is about chi-squared, and
+// one in 65 million is this high, but 600 ticks try over 100,000 of them. With a much higher limit,
+// the meter would lag behind a slow turn.
+const move_contrast = 32.0
+
+// The gap between splits is about the distance to the nearer end of the run, divided by this.
+const split_spacing = 8
+
+// Returns how many of the ticks came before the clearest move, or 0 if there's no sign of one. They
+// have to be given oldest first.
+pub fn ticks_before_move(layout: Layout, ticks: [Tally]) -> Size {
+  proved require can_sum(layout, ticks)
+
+  claim result == 0 or result < ticks.size
+
+  var older = Tally(layout.payload_size), splits = List<(Size, Tally)>(), next = 1
+  for at, tick in ticks {
+    if at == next {
+      splits.push((at, older))
+      next += max(min(at, ticks.size - at) / split_spacing, 1)
+    }
+
+    older.add(tick) catch _ { panic("a full memory fits in a tally") }
+  }
+
+  var newer = Tally(layout.payload_size), clearest = 0, most = move_contrast
+  for at, tick in reverse ticks {
+    newer.add(tick) catch _ { panic("a full memory fits in a tally") }
+    if splits.last() is some((split, before)) and split == at {
+      found = contrast(before, newer)
+      if found > most { (clearest, most) = (at, found) }
+      splits.pop()
+    }
+  }
+
+  clearest
+}
+
+// How strongly any one group size says that two batches came from different links.
+fn contrast(a: Tally, b: Tally) -> F64 {
+  proved require a.layout == b.layout
+
+  // There's no telling whether a lone packet is a stray.
+  if min(a.packets, b.packets) < 2 { return 0.0 }
+
+  var most = 0.0
+  seconds = b.evidence()
+  for level, first in a.evidence() {
+    second = seconds[level]
+    pooled = F64(first.failed + second.failed) / F64(first.checks + second.checks)
+    misfit = fit.deviance(first, pooled) + fit.deviance(second, pooled)
+    most = max(most, misfit / max(dispersion(a, level), dispersion(b, level)))
+  }
+
+  most
+}
+
+// How many times more scattered the packets' counts are than a steady link's, and at least 1.
+//
+// A lost or inverted packet fails many checks at once. Dividing by this makes them count as about
+// one piece of evidence, so it takes many such packets to show a move.
+fn dispersion(batch: Tally, level: Size) -> F64 {
+  proved require level < batch.layout.levels
+
+  if not batch.has_spread { return 1.0 }
+
+  failed = F64(batch.failed[level])
+  mean = failed / F64(batch.packets)
+  variance = (F64(batch.squares[level]) - failed * mean) / F64(batch.packets - 1)
+  steady = mean * F64(batch.checks() - batch.failed[level]) / F64(batch.checks())
+  if variance > steady { variance / steady } else { 1.0 }
+}

@@ -1,0 +1,85 @@
+// Whether a meter holds a steady link, and follows one that changes.
+
+import eec { Code, Meter }
+import random
+import ./traffic { send }
+
+// Gives the meter ticks of 100 real packets.
+fn run(edit rng: random.Rng, edit meter: Meter, ticks: Int, error_rate: F64) {
+  code = Code(1500, 1)
+  for _ in 0..ticks { meter.tick(send(edit rng, code, 100, error_rate)) }
+}
+
+// In how many of 100 runs something holds of a new meter.
+fn count_runs(holds: fn(edit random.Rng, edit Meter) -> Bool) -> Int {
+  var rng = random.new(1), held = 0
+  for _ in 0..100 {
+    var meter = Meter(1500, 600)
+    if holds(edit rng, edit meter) { held += 1 }
+  }
+
+  held
+}
+
+fn has_bounds_around(meter: Meter, error_rate: F64, within: F64 = F64.infinity()) -> Bool {
+  found = meter.reading.estimate() else return false
+  (1.0 - within) * error_rate < found.low <= error_rate <= found.high < (1.0 + within) * error_rate
+}
+
+fn is_near(meter: Meter, error_rate: F64) -> Bool {
+  meter.reading.estimate() is some(found) and error_rate / 1.5 <= found.rate <= 1.5 * error_rate
+}
+
+test "the meter drops the old rate within three ticks, and closes in on the new one" {
+  set_time_limit(120s)
+  held = count_runs((edit rng, edit meter) => {
+    run(edit rng, edit meter, 100, 1e-3)
+    if meter.span() != 100 { return false }
+
+    run(edit rng, edit meter, 3, 1e-4)
+    if meter.span() > 3 or not has_bounds_around(meter, 1e-4) { return false }
+
+    run(edit rng, edit meter, 30, 1e-4)
+    has_bounds_around(meter, 1e-4, within: 0.15)
+  })
+
+  expect held >= 95
+}
+
+test "past the peak, the reading is worse than the best, which is from the peak" {
+  set_time_limit(120s)
+  held = count_runs((edit rng, edit meter) => {
+    for error_rate in [1e-2, 1e-4, 1e-3] { run(edit rng, edit meter, 30, error_rate) }
+    meter.best is some(best) and 31 <= best.tick <= 60 and meter.comparison() == :worse
+  })
+
+  expect held >= 95
+}
+
+test "a dish that stays at the peak keeps every tick there, and isn't called worse" {
+  set_time_limit(120s)
+  ticks_before = each(0, 30)
+  held = count_runs((edit rng, edit meter) => {
+    run(edit rng, edit meter, ticks_before, 1e-2)
+    run(edit rng, edit meter, 200, 1e-4)
+    meter.span() == 200 and meter.comparison() == :unclear
+  })
+
+  expect held >= 95
+}
+
+test "the estimate follows a slow turn through the peak and out again" {
+  set_time_limit(120s)
+  falling = List.filled_by(90, at => 1e-2 * 0.95.powi(at))
+  held = count_runs((edit rng, edit meter) => {
+    var near = 0
+    for error_rate in falling + falling.reversed() {
+      run(edit rng, edit meter, 1, error_rate)
+      if is_near(meter, error_rate) { near += 1 }
+    }
+
+    100 * near >= 95 * 180
+  })
+
+  expect held >= 95
+}
