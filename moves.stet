@@ -16,8 +16,11 @@ const move_contrast = 32.0
 // The gap between splits is about the distance to the nearer end of the run, divided by this.
 const split_spacing = 8
 
-// Returns how many of the ticks came before the clearest move, or 0 if there's no sign of one. They
-// have to be given oldest first.
+// Returns how many of the ticks came before a move, or 0 if there's no sign of one. They have to be
+// given oldest first.
+//
+// It takes the newest split that shows the move, and not the clearest. A good tick too few does no
+// harm, but an old one that a lost packet disguises could stay for as long as the memory.
 pub fn ticks_before_move(layout: Layout, ticks: [Tally]) -> Size {
   proved require can_sum(layout, ticks)
 
@@ -33,17 +36,16 @@ pub fn ticks_before_move(layout: Layout, ticks: [Tally]) -> Size {
     older.add(tick) catch _ { panic("a full memory fits in a tally") }
   }
 
-  var newer = Tally(layout.payload_size), clearest = 0, most = move_contrast
+  var newer = Tally(layout.payload_size)
   for at, tick in reverse ticks {
     newer.add(tick) catch _ { panic("a full memory fits in a tally") }
     if splits.last() is some((split, before)) and split == at {
-      found = contrast(before, newer)
-      if found > most { (clearest, most) = (at, found) }
+      if contrast(before, newer) > move_contrast { return at }
       splits.pop()
     }
   }
 
-  clearest
+  0
 }
 
 // How strongly any one group size says that two batches came from different links.

@@ -2,6 +2,7 @@
 
 import eec { Code, Meter }
 import random
+import ../bench/trials { Link, Step, Strays }
 import ./traffic { send }
 
 // Gives the meter ticks of 100 real packets.
@@ -79,6 +80,54 @@ test "the estimate follows a slow turn through the peak and out again" {
     }
 
     100 * near >= 95 * 180
+  })
+
+  expect held >= 95
+}
+
+// In how many of 100 runs every tick from before the step has left within `most` ticks.
+fn count_followed(link: Link, step: Step, most: Int) -> Int {
+  var rng = random.new(1), followed = 0
+  for _ in 0..100 {
+    if link.ticks_to_follow(edit rng, step, most) is not none { followed += 1 }
+  }
+
+  followed
+}
+
+test "a tenfold step is followed within 3 ticks, and a twofold one within 10" {
+  set_time_limit(120s)
+  (low, high, most) =
+    each((1e-5, 1e-4, 3), (0.05, 0.5, 3), (1e-5, 0.5, 3), (1e-4, 2e-4, 10), (0.05, 0.1, 10))
+
+  (before, after) = each((low, high), (high, low))
+  expect count_followed(Link {}, Step { before, after }, most) >= 95
+}
+
+test "so is one after a long rest" {
+  set_time_limit(300s)
+  expect count_followed(Link {}, Step { before: 2e-4, after: 1e-4, steady_ticks: 150 }, 10) >= 95
+}
+
+test "a tenfold step is followed within 10 ticks, among stray packets" {
+  set_time_limit(120s)
+  strays = each(Strays.lost, :inverted)
+  (before, after) = each((1e-5, 1e-4), (1e-4, 1e-5), (1e-3, 1e-2), (1e-2, 1e-3))
+  expect count_followed(Link { strays }, Step { before, after }, 10) >= 95
+}
+
+test "the last tick before a step leaves, even if a lost packet makes it look like the next" {
+  set_time_limit(120s)
+  held = count_runs((edit rng, edit meter) => {
+    for _ in 0..4 {
+      run(edit rng, edit meter, 4, 1e-5)
+      var unlucky = send(edit rng, Code(1500, 1), 99, 1e-5)
+      unlucky.add(send(edit rng, Code(1500, 1), 1, 0.5))
+      meter.tick(unlucky)
+    }
+
+    run(edit rng, edit meter, 10, 1e-4)
+    meter.span() <= 10
   })
 
   expect held >= 95

@@ -1,0 +1,76 @@
+// Tries a meter on simulated links, for the tests and the survey.
+
+import eec { Layout, Meter, PayloadSize, Tally }
+import random
+
+// What becomes of one packet in 1,000.
+pub type Strays = absent | lost | inverted | either
+
+pub data Link { payload_size: PayloadSize = 1500, packets: Int = 100, strays: Strays = :absent }
+
+// Returns the tally of one tick.
+pub fn Link.draw(self, edit rng: random.Rng, error_rate: F64) -> Tally {
+  layout = Layout(@payload_size)
+  strays = if @strays == :absent { 0 } else { draw_count(edit rng, @packets, 0.001) }
+  var tally = draw_packets(edit rng, layout, @packets - strays, error_rate)
+  for _ in 0..strays {
+    is_lost = @strays == :lost or (@strays == :either and rng.chance(0.5))
+    tally.add(draw_packets(edit rng, layout, 1, if is_lost { 0.5 } else { 1.0 - error_rate }))
+  }
+
+  tally
+}
+
+// No two checks share a bit, so each fails by itself. Drawing their counts is much quicker than
+// damaging real packets.
+fn draw_packets(edit rng: random.Rng, layout: Layout, packets: Int, error_rate: F64) -> Tally {
+  chances = List.filled_by(layout.levels, level => {
+    (1.0 - (1.0 - 2.0 * error_rate).pow(layout.group_bits(level))) / 2.0
+  })
+
+  var failed = List.filled(layout.levels, 0), squares = copy failed, worst = copy failed
+  var worst_pair = 0
+  for _ in 0..packets {
+    var pair = 0
+    for level, chance in chances {
+      count = draw_count(edit rng, layout.checks_per_level, chance)
+      failed[level] += count
+      squares[level] += count * count
+      worst[level] = max(worst[level], count)
+      if level < 2 { pair += count }
+    }
+
+    worst_pair = max(worst_pair, pair)
+  }
+
+  header: List<Int> = [layout.payload_size, packets, 1, worst_pair]
+  Tally.from_list(header + failed + squares + worst)
+}
+
+// Draws from a binomial, by going through the counts until their chances add up to a uniform draw.
+fn draw_count(edit rng: random.Rng, tries: Int, chance: F64) -> Int {
+  if chance > 0.5 { return tries - draw_count(edit rng, tries, 1.0 - chance) }
+
+  var left = rng.float(), exactly = (1.0 - chance).powi(tries)
+  for count in 0..tries {
+    left -= exactly
+    if left < 0.0 { return count }
+    exactly *= F64(tries - count) / F64(count + 1) * chance / (1.0 - chance)
+  }
+
+  tries
+}
+
+pub data Step { before: F64, after: F64, steady_ticks: Int = 20 }
+
+// How many ticks it takes for all of those before a step to leave the span, if it's `most` or less.
+pub fn Link.ticks_to_follow(self, edit rng: random.Rng, step: Step, most: Int) -> Int? {
+  var meter = Meter(@payload_size, 10_000)
+  for _ in 0..step.steady_ticks { meter.tick(@draw(edit rng, step.before)) }
+  for ticks in 1..=most {
+    meter.tick(@draw(edit rng, step.after))
+    if meter.span() <= ticks { return ticks }
+  }
+
+  none
+}
