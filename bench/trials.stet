@@ -49,16 +49,23 @@ fn draw_packets(edit rng: random.Rng, layout: Layout, packets: Int, error_rate: 
 
 // Draws from a binomial, by going through the counts until their chances add up to a uniform draw.
 fn draw_count(edit rng: random.Rng, tries: Int, chance: F64) -> Int {
-  if chance > 0.5 { return tries - draw_count(edit rng, tries, 1.0 - chance) }
-
-  var left = rng.float(), exactly = (1.0 - chance).powi(tries)
-  for count in 0..tries {
+  // Counting the rarer outcome keeps the first chance from rounding to 0.
+  rarer = min(chance, 1.0 - chance)
+  var count = 0, exactly = (1.0 - rarer).powi(tries), left = rng.float()
+  while count < tries and left >= exactly {
     left -= exactly
-    if left < 0.0 { return count }
-    exactly *= F64(tries - count) / F64(count + 1) * chance / (1.0 - chance)
+    exactly *= F64(tries - count) / F64(count + 1) * rarer / (1.0 - rarer)
+    count += 1
   }
 
-  tries
+  if chance > 0.5 { tries - count } else { count }
+}
+
+// Whether 600 steady ticks all stay in the span.
+pub fn Link.settles(self, edit rng: random.Rng, error_rate: F64) -> Bool {
+  var meter = Meter(@payload_size, 600)
+  for _ in 0..600 { meter.tick(@draw(edit rng, error_rate)) }
+  meter.span() == 600
 }
 
 pub data Step { before: F64, after: F64, steady_ticks: Int = 20 }
@@ -73,4 +80,24 @@ pub fn Link.ticks_to_follow(self, edit rng: random.Rng, step: Step, most: Int) -
   }
 
   none
+}
+
+// On how many ticks the estimate isn't within a factor of 1.5 of that tick's rate.
+pub fn Link.count_misses(self, edit rng: random.Rng, error_rates: [F64]) -> Int {
+  var meter = Meter(@payload_size, 600), misses = 0
+  for error_rate in error_rates {
+    meter.tick(@draw(edit rng, error_rate))
+    is_near =
+      meter.reading.estimate() is some(found) and error_rate / 1.5 <= found.rate <= 1.5 * error_rate
+    if not is_near { misses += 1 }
+  }
+
+  misses
+}
+
+// The rates of a dish that rests, and then turns. Each tick's is `ratio` times the one before.
+pub fn turn(start: F64, resting_ticks: Int, ratio: F64, end: F64) -> List<F64> {
+  turning_ticks = ((end / start).ln() / ratio.ln()).to_int() else panic("it never gets there")
+  List.filled(resting_ticks, start)
+    + List.filled_by(turning_ticks + 1, at => start * ratio.powi(at))
 }

@@ -1,9 +1,9 @@
 // Whether a meter holds a steady link, and follows one that changes.
 
-import eec { Code, Meter }
+import eec { Code, Meter, PayloadSize }
 import random
-import ../bench/trials { Link, Step, Strays }
-import ./traffic { send }
+import ../bench/trials { Link, Step, Strays, turn }
+import ./traffic { send, totals_of }
 
 // Gives the meter ticks of 100 real packets.
 fn run(edit rng: random.Rng, edit meter: Meter, ticks: Int, error_rate: F64) {
@@ -131,4 +131,78 @@ test "the last tick before a step leaves, even if a lost packet makes it look li
   })
 
   expect held >= 95
+}
+
+test "the estimate stays near on every tick of a turn, even one that starts from a rest" {
+  set_time_limit(300s)
+  error_rates = each(
+    turn(1e-4, 20, 1.05, 3e-4),
+    turn(2e-4, 20, 0.95, 1e-4),
+    turn(2e-4, 20, 0.98, 1e-4),
+    turn(1e-2, 20, 0.95, 3e-3),
+  )
+
+  var rng = random.new(1), held = 0
+  for _ in 0..100 {
+    if Link {}.count_misses(edit rng, error_rates) == 0 { held += 1 }
+  }
+
+  expect held >= 95
+}
+
+// Each ratio is equally likely.
+fn draw_between(edit rng: random.Rng, low: F64, high: F64) -> F64 {
+  low * (high / low).pow(rng.float())
+}
+
+test "a steady link keeps all of 600 ticks, whatever its payload size, traffic and rate" {
+  set_time_limit(600s)
+  var rng = random.new(1), settled = 0
+  for _ in 0..100 {
+    payload_size = PayloadSize(draw_between(edit rng, 1.0, 70_000.0).to_int_clamped(1, 70_000))
+    packets = draw_between(edit rng, 1.0, 200.0).to_int_clamped(1, 200)
+    error_rate = draw_between(edit rng, 1e-7, 0.5)
+    if Link { payload_size, packets }.settles(edit rng, error_rate) { settled += 1 }
+  }
+
+  expect settled >= 95
+}
+
+test "so does one that loses or inverts a packet in 1,000" {
+  set_time_limit(600s)
+  (strays, highest) = each((Strays.lost, 1e-5), (Strays.either, 1e-2))
+  var rng = random.new(1), settled = 0
+  for _ in 0..100 {
+    if Link { strays }.settles(edit rng, draw_between(edit rng, 1e-5, highest)) { settled += 1 }
+  }
+
+  expect settled >= 95
+}
+
+test "a stray isn't a move even if it's the only packet of its tick" {
+  stray_tick = each(0, 1, 50)
+  var rng = random.new(1), meter = Meter(1500, 600)
+  for at in 0..60 {
+    meter.tick(send(edit rng, Code(1500, 1), 1, if at == stray_tick { 0.5 } else { 1e-4 }))
+  }
+
+  expect meter.span() == 60
+}
+
+// Otherwise a link that had begun to drop out would hide behind its good ticks.
+test "but a link that starts to lose one packet in ten has moved" {
+  var rng = random.new(each(0..10)), meter = Meter(1500, 600)
+  run(edit rng, edit meter, 20, 1e-4)
+  var failing = send(edit rng, Code(1500, 1), 90, 1e-4)
+  failing.add(send(edit rng, Code(1500, 1), 10, 0.5))
+  meter.tick(failing)
+  expect meter.span() == 1 and meter.comparison() == :worse
+}
+
+test "totals alone are enough to hold a steady link, and to follow a step" {
+  var rng = random.new(each(0..10)), meter = Meter(1500, 600)
+  for _ in 0..50 { meter.tick(totals_of(Link {}.draw(edit rng, 1e-3))) }
+  expect meter.span() == 50
+  for _ in 0..3 { meter.tick(totals_of(Link {}.draw(edit rng, 1e-4))) }
+  expect meter.span() <= 3
 }
