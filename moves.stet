@@ -28,6 +28,9 @@ pub fn ticks_before_move(layout: Layout, ticks: [Tally]) -> Size {
 
   var older = Tally(layout.payload_size), splits = List<(Size, Tally)>(), next = 1
   for at, tick in ticks {
+    invariant older.layout == layout and older.packets <= at * max_tick_packets
+    invariant splits.all(((_, before)) => before.layout == layout)
+
     if at == next {
       splits.push((at, older))
       next += max(min(at, ticks.size - at) / split_spacing, 1)
@@ -38,6 +41,9 @@ pub fn ticks_before_move(layout: Layout, ticks: [Tally]) -> Size {
 
   var newer = Tally(layout.payload_size)
   for at, tick in reverse ticks {
+    invariant newer.layout == layout and newer.packets <= (ticks.size - at) * max_tick_packets
+    invariant splits.all(((_, before)) => before.layout == layout)
+
     newer.add(tick) catch _ { panic("a full memory fits in a tally") }
     if splits.last() is some((split, before)) and split == at {
       if contrast(before, newer) > move_contrast { return at }
