@@ -16,11 +16,12 @@ const move_contrast = 32.0
 // The gap between splits is about the distance to the nearer end of the run, divided by this.
 const split_spacing = 8
 
-// Returns how many of the ticks came before a move, or 0 if there's no sign of one. They have to be
-// given oldest first.
+// Returns how many of the ticks may have come before a move, or 0 if there's no sign of one. They
+// have to be given oldest first.
 //
-// It takes the newest split that shows the move, and not the clearest. A good tick too few does no
-// harm, but an old one that a lost packet disguises could stay for as long as the memory.
+// A good tick too few does little harm, but an old one that looks new, by luck or by a lost packet,
+// could stay for as long as the memory. So this goes by the newest split that shows the move, not
+// the clearest, and only trusts the later half of the ticks since then.
 pub fn ticks_before_move(layout: Layout, ticks: [Tally]) -> Size {
   proved require can_sum(layout, ticks)
 
@@ -46,7 +47,7 @@ pub fn ticks_before_move(layout: Layout, ticks: [Tally]) -> Size {
 
     newer.add(tick) catch _ { panic("a full memory fits in a tally") }
     if splits.last() is some((split, before)) and split == at {
-      if contrast(before, newer) > move_contrast { return at }
+      if contrast(before, newer) > move_contrast { return at + (ticks.size - at) / 2 }
       splits.pop()
     }
   }

@@ -116,6 +116,12 @@ test "a tenfold step is followed within 10 ticks, among stray packets" {
   expect count_followed(Link { strays }, Step { before, after }, 10) >= 95
 }
 
+test "with a tenth of the traffic, a step that takes several ticks to show leaves none behind" {
+  set_time_limit(120s)
+  (before, after) = each((1e-4, 2e-4), (2e-4, 1e-4))
+  expect count_followed(Link { packets: 10 }, Step { before, after, steady_ticks: 50 }, 20) >= 95
+}
+
 test "the last tick before a step leaves, even if a lost packet makes it look like the next" {
   set_time_limit(120s)
   held = count_runs((edit rng, edit meter) => {
