@@ -1,11 +1,17 @@
 // Times the package on one core.
 
-import eec { Code, Tally }
+import eec { Code, Meter, Tally }
 import random
 import extra/timing
 
 fn main() {
   var rng = random.new(1)
+  steady = Tally.from_list([
+    1500, 300, 1, 3, 19, 38, 123, 448, 2229, 21, 42, 171, 1100, 18271, 2, 2, 3, 6, 15,
+  ])
+
+  var full = Meter(1500, 10_000)
+  for _ in 0..10_000 { full.tick(steady) }
   report = timing.run((edit bench) => {
     for payload_size in [64, 256, 1500, 9000, 65536] {
       code = Code(payload_size, 1)
@@ -23,10 +29,11 @@ fn main() {
     bench.time("new code 1500", timing.inputs([u64(1), 2]), seed => Code(1500, seed).packet_size())
     noisy = Tally.from_counts(1500, 100, [63, 124, 370, 1005, 1600])
     bench.time("reading", timing.inputs([noisy]), tally => tally.reading())
-    steady = Tally.from_list([
-      1500, 300, 1, 3, 19, 38, 123, 448, 2229, 21, 42, 171, 1100, 18271, 2, 2, 3, 6, 15,
-    ])
     bench.time("reading with a spread", timing.inputs([steady]), tally => tally.reading())
+    bench.time("tick of a full meter", timing.inputs([steady]), tally => {
+      full.tick(tally)
+      full.span()
+    })
   })
 
   Console.print(report.text())
