@@ -37,6 +37,7 @@
   - After 20 steady ticks or more, every tick from before a step has left within 3 ticks if it's tenfold or more, between 1e-5 and pure noise, and within 10 if it's twofold, between 1e-4 and 0.1.
   - While the rate drifts by up to 5% a tick, between 1e-4 and 1e-2, the estimate is within a factor of 1.5 of that tick's rate.
   - At a usual rate of 1e-5 to 1e-2, with one packet in 1,000 lost or inverted, it settles as on a steady link, and follows a tenfold step within 10 ticks.
-- A reading with an estimate is better than another if its upper bound is under the other's lower bound, or under 0.2 if the other is beyond measurement. Worse is the reverse, and all else is unclear.
+- A reading with an estimate is better than another if its upper bound is under the other's lower bound, or under 0.2 if the other is beyond measurement. Worse is the reverse, and all else is unclear. So are two made-up estimates that are each under the other, for the sake of rule 10.
 - A meter's best is the reading with the lowest upper bound that it has given, and the earliest wins a tie. It outlasts the memory. With no best, the comparison is unclear.
 - A tick takes under 5 ms at any memory, and a full meter stops growing.
+- One packet is never enough to show a move.
