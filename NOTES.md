@@ -40,4 +40,4 @@
 - A reading with an estimate is better than another if its upper bound is under the other's lower bound, or under 0.2 if the other is beyond measurement. Worse is the reverse, and all else is unclear. So are two made-up estimates that are each under the other, for the sake of rule 10.
 - A meter's best is the reading with the lowest upper bound that it has given, and the earliest wins a tie. It outlasts the memory. With no best, the comparison is unclear.
 - A tick takes under 5 ms at any memory, and a full meter stops growing.
-- One packet is never enough to show a move.
+- A meter only finds a move where it has at least two packets on each side of it.
