@@ -11,6 +11,8 @@
 8. The packet format stays, byte for byte, or the two ends of a link won't agree. That includes the draws from the seed, the order of the checks, the inverting of every other one, and the spare bits.
 9. A meter's tally is exactly the sum of the ticks in its span, in all that a tally keeps. A tick that has left leaves no trace in it.
 10. If one reading is better than another, that one is worse than it, and none is better than itself.
+11. A repeater's change never counts as damage, and never hides any. The packet fails just the checks that it failed before, even for damage in the bytes that were written over, so the far tower reads the whole route.
+12. After a repeater's change, the payload has its bytes at its offset, and all the other bytes are as they were. A change that's refused leaves the whole packet as it was.
 
 ## Other rules
 - Groups don't overlap, so the largest share out whatever bits the smaller ones leave.
@@ -27,7 +29,8 @@
 - In both cases, if a packet looks inverted, the upper bound goes up by the largest share of packets that could be.
 - Payloads of under 400 bytes are read by their totals alone.
 - If every size fails about half the time, the link is beyond measurement even with fewer than 32 checks of each. An empty tally has too few packets.
-- Up to seven spare bits at the end of a short trailer aren't checked. They're always sent as those bits of 0x55.
+- Up to seven spare bits at the end of a short trailer aren't checked. The sender always sets them to those bits of 0x55, and a repeater passes them on as they came.
+- A repeater may write any part of the payload, from no bytes to all of it, any number of times. It's refused for the packet's size first. Otherwise it's refused if the offset is negative, or the bytes would end past the payload. The two refusals can be told apart, and printed.
 - A payload has at least one byte. Under 8 bytes, the seed makes no difference.
 - A meter has a memory of 1 to 10,000 ticks, and uses the newest ones. After a tick, its span is at least 1, at most the memory, and at most one more than before.
 - A tick with another payload size, or over 2^36 packets, is refused. It changes nothing, and takes no number.
