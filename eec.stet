@@ -40,6 +40,16 @@ WrongSize is Shown {
   fn text(self) -> Text { "expected {@expected} bytes, but got {@actual}" }
 }
 
+// The bytes that a repeater would write don't all fall within the payload.
+pub data OutsidePayload { offset: Int, size: Size, payload_size: PayloadSize }
+
+OutsidePayload is Shown {
+  fn text(self) -> Text {
+    bytes = @size.with_noun("byte", "bytes")
+    "can't write {bytes} at offset {@offset} of a {@payload_size}-byte payload"
+  }
+}
+
 // Both ends of a link make one from the same payload size and seed. A packet carries neither, since
 // the link would damage them too.
 pub type Code { sampler: Sampler }
@@ -84,6 +94,24 @@ pub fn Code.stamp(self, edit packet: [u8]) fails WrongSize {
   checks = @trailer_for(packet[..@payload_size()])
   packet[@payload_size()..].copy_from(checks[..@sampler.layout.trailer_size()])
   proof trailer_follows_payload(self, packet)
+}
+
+// For a repeater. Writes `bytes` over the payload, starting at `offset`, and leaves the packet
+// failing just the checks that it failed before.
+pub fn Code.rewrite(self, edit packet: [u8], offset: Int, bytes: [u8])
+    fails WrongSize | OutsidePayload {
+  check_size(packet, @packet_size())
+  payload_size = @payload_size()
+  if offset < 0 or offset > payload_size - bytes.size {
+    fail OutsidePayload { offset, size: bytes.size, payload_size }
+  }
+
+  // Stamping the packet afresh would erase the damage of earlier hops, so only the checks that the
+  // new bytes change are flipped.
+  before = @trailer_for(packet[..payload_size])
+  packet[offset..offset + bytes.size].copy_from(bytes)
+  after = @trailer_for(packet[..payload_size])
+  trailer.flip_differences(edit packet[payload_size..], before, after)
 }
 
 // Returns the tally of one received packet.

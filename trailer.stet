@@ -71,6 +71,13 @@ inline fn flip_bits(
   proof shift_moves_bits((old bytes).load_le32(at), flips, first_bit % 32, checks)
 }
 
+// Flips the bits of a packet's trailer on which two others disagree.
+pub fn flip_differences(edit bytes: [u8], a: Buffer, b: Buffer) {
+  require bytes.size <= a.size
+
+  for at in 0..bytes.size { bytes[at] ^= a[at] ^ b[at] }
+}
+
 // The number of a level's checks on which two trailers disagree.
 pub spec fn differences(a: [u8], b: [u8], checks: Int, level: Int) -> Int {
   range_list(0, checks).count(check => {
