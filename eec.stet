@@ -100,6 +100,30 @@ pub fn Code.stamp(self, edit packet: [u8]) fails WrongSize {
 // failing just the checks that it failed before.
 pub fn Code.rewrite(self, edit packet: [u8], offset: Int, bytes: [u8])
     fails WrongSize | OutsidePayload {
+  spec end = offset + bytes.size
+
+  claim if packet.size != @packet_size() {
+    fails WrongSize
+  } else if offset < 0 or end > @payload_size() {
+    fails OutsidePayload
+  } else {
+    succeeds
+  }
+
+  claim if fails { packet == old packet }
+  claim if succeeds {
+    every at in 0..@payload_size() {
+      packet[at] == if offset <= at < end { bytes[at - offset] } else { (old packet)[at] }
+    }
+  }
+
+  claim if succeeds { @fail_same_checks(packet, old packet) }
+  claim if succeeds {
+    every bit in @check_bit(@layout().levels, 0)..8 * packet.size {
+      is_set(packet, bit) == is_set(old packet, bit)
+    }
+  }
+
   check_size(packet, @packet_size())
   payload_size = @payload_size()
   if offset < 0 or offset > payload_size - bytes.size {
@@ -112,6 +136,8 @@ pub fn Code.rewrite(self, edit packet: [u8], offset: Int, bytes: [u8])
   packet[offset..offset + bytes.size].copy_from(bytes)
   after = @trailer_for(packet[..payload_size])
   trailer.flip_differences(edit packet[payload_size..], before, after)
+  proof trailer_follows_payload(self, old packet)
+  proof trailer_follows_payload(self, packet)
 }
 
 // Returns the tally of one received packet.
@@ -168,6 +194,14 @@ pub spec fn Code.fails_check(self, packet: [u8], level: Int, check: Int) -> Bool
   require packet.size == @packet_size()
 
   is_set(packet, @check_bit(level, check)) != @expected_bit(packet[..@payload_size()], level, check)
+}
+
+pub spec fn Code.fail_same_checks(self, a: [u8], b: [u8]) -> Bool {
+  a.size == b.size == @packet_size() and every level in 0..@layout().levels {
+    every check in 0..@layout().checks_per_level {
+      @fails_check(a, level, check) == @fails_check(b, level, check)
+    }
+  }
 }
 
 // Whether a packet has just the checks that its payload calls for.

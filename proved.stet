@@ -89,6 +89,48 @@ pub proof fn one_flip_fails_one_check(code: Code, sent: [u8], received: [u8], fl
   single_one_sums_to_one(code.inspect(received).counts(), own_level)
 }
 
+// A repeater neither adds damage nor hides any, whatever state the packet came in.
+pub fn a_change_keeps_the_tally(code: Code, arrived: [u8], offset: Int, bytes: [u8]) -> Bool {
+  require arrived.size == code.packet_size(), 0 <= offset <= code.payload_size() - bytes.size
+
+  claim succeeds and result
+
+  var packet = copy arrived
+  code.rewrite(edit packet, offset, bytes)
+  code.inspect(packet) == code.inspect(arrived)
+}
+
+// Nor does it alter what later damage does. `changed` may be what any number of repeaters made of
+// `arrived`, since `rewrite` claims that it fails the same checks.
+pub proof fn later_damage_counts_the_same(
+  code: Code,
+  arrived: [u8],
+  got_arrived: [u8],
+  changed: [u8],
+  got_changed: [u8],
+) {
+  require code.fail_same_checks(arrived, changed)
+  require got_arrived.size == arrived.size <= Size.max_items(), got_changed.size == changed.size
+  require every bit in 0..8 * arrived.size {
+    is_flipped(arrived, got_arrived, bit) == is_flipped(changed, got_changed, bit)
+  }
+
+  claim code.fail_same_checks(got_arrived, got_changed)
+  claim code.inspect(got_arrived) == code.inspect(got_changed)
+
+  prove every level in 0..code.layout().levels {
+    every check in 0..code.layout().checks_per_level {
+      code.fails_check(got_arrived, level, check) == code.fails_check(got_changed, level, check)
+    }
+  } by {
+    group = Group { level, check }
+    bits = 8 * code.payload_size()
+    flips_change_parity(code, arrived, got_arrived, group, bits)
+    flips_change_parity(code, changed, got_changed, group, bits)
+    same_flips_count_the_same(code, arrived, got_arrived, changed, got_changed, group, bits)
+  }
+}
+
 // The tally is that of any number of copies of the packet.
 pub proof fn only_zeros_are_beyond_measurement(code: Code, zeros: [u8], tally: Tally) {
   require zeros.size == code.packet_size() <= Size.max_items(), every byte in zeros { byte == 0 }

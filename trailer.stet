@@ -75,6 +75,10 @@ inline fn flip_bits(
 pub fn flip_differences(edit bytes: [u8], a: Buffer, b: Buffer) {
   require bytes.size <= a.size
 
+  claim every bit in 0..8 * bytes.size {
+    is_set(bytes, bit) == (is_set(old bytes, bit) != (is_set(a, bit) != is_set(b, bit)))
+  }
+
   for at in 0..bytes.size { bytes[at] ^= a[at] ^ b[at] }
 }
 
