@@ -269,8 +269,9 @@ inline fn thin(edit sample: [u64], masks: [u64]) -> u64 {
 
   quarter = sample.size / 4
   for slot in 0..quarter {
-    // The next sample overwrites this one, but only the words that have already been read.
     invariant every done in 0..slot { sample[done] == thinned_word(old sample, masks, done) }
+
+    // The next sample overwrites this one, but only the words that have already been read.
     invariant every left in slot..sample.size { sample[left] == (old sample)[left] }
     invariant total == xor_stripes(old sample, quarter, slot)
 
