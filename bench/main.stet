@@ -24,6 +24,12 @@ fn main() {
         tally.add(code.inspect(packets[pick]))
         tally.packets
       })
+
+      var passing = copy packets[0]
+      bench.time("rewrite 9 of {payload_size}", picks, pick => {
+        code.rewrite(edit passing, 0, payloads[pick][..9])
+        passing[payload_size]
+      })
     }
 
     bench.time("new code 1500", timing.inputs([u64(1), 2]), seed => Code(1500, seed).packet_size())
