@@ -213,3 +213,17 @@ test "any change to any packet writes just its bytes, and keeps the tally" (
   code.rewrite(edit undamaged, offset, written)
   expect undamaged == code.encode(payload)
 }
+
+// Writes a hop count and a time stamp into the payload's first nine bytes.
+fn mark_hop(code: Code, edit packet: [u8], hop_count: u8, time_stamp: u64) {
+  code.rewrite(edit packet, 0, concat([[hop_count], time_stamp.be_bytes()]))
+}
+
+test "README.md's repeater leaves the first hop's flip, and nothing else" {
+  code = Code(1500, seed)
+  var packet = code.encode([0; 1500])
+  packet[700] ^= 1
+  mark_hop(code, edit packet, 1, 1_799_366_400)
+  expect packet[0] == 1 and packet.be64(1) == 1_799_366_400
+  expect code.inspect(packet).counts().sum() == 1
+}
