@@ -50,3 +50,53 @@ All of it was through callers that aren't committed.
 - **Bounds.** Drawn counts with a known rate: steady links from 0 to pure noise, with payloads of 1 to 2^48 bytes and 1 to 2^50 packets; fades of many depths and lengths; and the edges of rule 7.
 - **Lists.** 200,000 tally lists with one number changed. None panicked, and none that was accepted gave bounds out of order.
 - **Meters.** Steps at the promised limits, with strays and with short memories; drifts that turn back; steady links with 1 to 2^36 packets a tick; and the demo. With a full memory, a tick took 0.9 ms at 1,500 bytes, and 3.7 ms at 2^48.
+
+## 2027-01-08, a second look, at 52b3e3e
+Two more bugs, both on steady links where some bits of a byte are flipped more often than others, as the bits of a QAM symbol are. The code hasn't changed, so the two above are still open.
+
+In these links, every packet has the same rate and each bit is flipped independently. README.md and NOTES.md don't say that a steady link must treat all bits alike, and the limits in rule 5 don't name this. If the owner means to leave such links out, both should say so.
+
+Unless it says otherwise, each case has real packets from `Code(1500, 2027)`. Bit 0 is a byte's lowest.
+
+### Bugs
+**1. A good, steady link gets an upper bound hundreds of times its rate, once it has run for a while.**
+- Input: 3 million packets, which is 36 seconds at 1 Gbit/s. Each byte's odd bits are flipped twice as often as its even ones, for a mean rate of 1e-4. This rebuilds one run's tally:
+  ```stet
+  Tally.from_list([
+    1500, 3000000, 1, 3, 18638, 39327, 125103, 471430, 2902786,
+    18748, 39821, 130153, 543418, 5623770, 2, 3, 4, 4, 9,
+  ]).reading()
+  ```
+- Right answer: both bounds within 15% of 1e-4, which README.md and NOTES.md promise for a steady link from 2,000 packets on.
+- What it did: `uneven, roughly 1.01e-4 (9.75e-5 to 6.06e-2)`, which compares as `:unclear` against a steady link at 1e-2. The upper bound was over 100 times the rate in 40 runs of 40, and in none of 40 with all bits alike.
+- A meter does it too, with the dish still. With the seed 12, a mean of 1e-3, 100 packets a tick and a memory of 600, it read `1.01e-3 (9.83e-4 to 1.06e-3)` at tick 10, and `uneven, roughly 1.00e-3 (7.85e-4 to 4.66e-1)` at tick 600. Of the seeds 1 to 100, the upper bound ended over 0.1 for 19, and for 55 with the ratios of bug 2.
+
+**2. A steady link's measured bounds miss its rate 70 times in 100.** This one is minor, since they miss by only a few percent.
+- Input: 2,000 packets at a mean rate of 1e-2. Bits 0 to 7 of each byte are flipped in the ratios 1, 2, 4, 8, 1, 2, 4, 8, as with Gray-coded 256-QAM. In this run, 1.001e-2 of the bits were flipped:
+  ```stet
+  Tally.from_list([
+    1500, 2000, 1, 7, 1323, 2669, 7552, 20470, 31986,
+    2123, 6037, 35176, 223188, 527154, 3, 6, 11, 19, 26,
+  ]).reading()
+  ```
+- Right answer: bounds that hold the rate at least 95 times in 100, by rule 5.
+- What it did: `1.04e-2 (1.02e-2 to 1.06e-2)`. The bounds missed in 704 runs of 1,000, and in 6 with all bits alike. With a new seed for each run, they missed in 25 of 200, on either side.
+
+### More gaps, for the owner to decide
+These break no written rule, but a crew could be misled by them. Meters have 100 packets a tick, and a memory of 600 unless a row gives another.
+
+| Case | What happened |
+|-|-|
+| A still dish at 1e-5 loses one packet in 1,000, which README.md says isn't a move. | The meter said `:worse` in 96 runs of 100, and on 72% of all their ticks, so README.md's example would print "Past the peak". Each run had 600 ticks. |
+| The same with no lost packets, and a memory of 10. | It said `:worse` in 65 runs of 100, on 0.7% of the ticks. With a memory of 600, it never did. |
+| The link steps from pure noise to 1e-5 partway through a tick. Ten ticks later, it goes past the peak to 1e-4 for ten more. | In 60 runs of 1,000, the mixed tick stayed, the best ended off the peak, and the meter never said `:worse`. With five noisy packets in that tick, the peak read `uneven, roughly 1.19e-3 (3.84e-5 to 3.12e-3)`. |
+| A link at 1e-2 starts to lose half of its packets, for a mean of 0.255. | The meter never said `:worse` in 20 ticks. It read `uneven, roughly 1.53e-1 (4.58e-3 to 2.63e-1)`, so its lower bound fell as the link got worse. |
+| Of 2,000 packets at 1e-4, one in 100 is inverted from byte 150 to its end, for a mean of 9.1e-3. | `uneven, roughly 4.74e-4 (1.41e-4 to 1.10e-3)`, with a miss in 100 runs of 100. The rate is 8 times `high`, where README.md's figure for an inverted span is up to 2.2. |
+
+### What was tried
+All of it was through callers that aren't committed, and found nothing beyond the above.
+- **As a user gets it.** README.md's examples, in a new program after `stet add`. Native, JavaScript and WebAssembly builds gave the same trailers, lists and readings, at eight payload sizes.
+- **Packets.** Encoding, inspecting and rewriting payloads of 1 MB to 100 MB. Stamping and rewriting a packet inside a larger buffer.
+- **Other damage.** Flips in adjacent pairs, a fault in one bit of each byte, which shows both bugs too, and inversions that start partway through a packet.
+- **Bounds, with drawn counts.** A search for a weak spot among 49,000 fades, and 17,000 links under rule 7, with up to 3,000 packets. Rayleigh and log-normal fading. The 15% promise, 4,000 times at each of its limits.
+- **Meters, with drawn counts.** Steps soon after another move, and after 2,000 steady ticks, with and without strays. A swaying mast. Turns that end just past the factor of 1.5, after rests of up to 9,990 ticks, where the worst missed 2 times in 100.
