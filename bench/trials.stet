@@ -48,10 +48,17 @@ fn draw_packets(edit rng: random.Rng, layout: Layout, packets: Int, error_rate: 
 }
 
 // Draws from a binomial, by going through the counts until their chances add up to a uniform draw.
-fn draw_count(edit rng: random.Rng, tries: Int, chance: F64) -> Int {
+pub fn draw_count(edit rng: random.Rng, tries: Int, chance: F64) -> Int {
   // Counting the rarer outcome keeps the first chance from rounding to 0.
   rarer = min(chance, 1.0 - chance)
-  var count = 0, exactly = (1.0 - rarer).powi(tries), left = rng.float()
+
+  // With this many of each outcome, the count is close to normal.
+  if F64(tries) * rarer > 200.0 {
+    mean = F64(tries) * chance
+    return (mean + rng.normal() * (mean * (1.0 - chance)).sqrt()).round().to_int_clamped(0, tries)
+  }
+
+  var count = 0, exactly = (F64(tries) * (-rarer).log1p()).exp(), left = rng.float()
   while count < tries and left >= exactly {
     left -= exactly
     exactly *= F64(tries - count) / F64(count + 1) * rarer / (1.0 - rarer)
