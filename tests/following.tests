@@ -3,7 +3,7 @@
 import eec { Code, Meter, PayloadSize }
 import random
 import ../bench/trials { Link, Step, Strays, turn }
-import ./traffic { send, totals_of }
+import ./traffic { draw_between, send, totals_of }
 
 // Gives the meter ticks of 100 real packets.
 fn run(edit rng: random.Rng, edit meter: Meter, ticks: Int, error_rate: F64) {
@@ -154,11 +154,6 @@ test "the estimate stays near on every tick of a turn, even one that starts from
   }
 
   expect held >= 95
-}
-
-// Each ratio is equally likely.
-fn draw_between(edit rng: random.Rng, low: F64, high: F64) -> F64 {
-  low * (high / low).pow(rng.float())
 }
 
 test "a steady link keeps all of 600 ticks, whatever its payload size, traffic and rate" {

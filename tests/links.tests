@@ -3,6 +3,7 @@
 import eec { Code, Estimate, Layout, PayloadSize, Reading, Tally }
 import random
 import ../demo/link
+import ./traffic { draw_between, draw_up_to }
 
 fn read_noisy_link(code: Code, packets: Int, error_rate: F64, seed: Int) -> Reading {
   var rng = random.new(seed), tally = Tally(code.payload_size())
@@ -270,22 +271,13 @@ type Fault = fade(F64) | inversion | garbled_span(Size, Size)
 
 type FaultKind = fade | inversion | garbled_span
 
-// Each ratio is equally likely.
-fn draw_between(edit rng: random.Rng, low: F64, high: F64) -> F64 {
-  low * (high / low).pow(rng.float())
-}
-
-fn draw_count(edit rng: random.Rng, most: Int) -> Int {
-  draw_between(edit rng, 1.0, F64(most + 1)).to_int_clamped(1, most)
-}
-
 fn draw_fault(edit rng: random.Rng, kind: FaultKind, payload_size: PayloadSize) -> Fault {
   match kind {
     :fade => :fade(draw_between(edit rng, 0.01, 0.5))
     :inversion => :inversion
     :garbled_span => {
       packet_size = Layout(payload_size).packet_size()
-      size = draw_count(edit rng, packet_size)
+      size = draw_up_to(edit rng, packet_size)
       start = rng.below(packet_size - size + 1)
       :garbled_span(start, start + size)
     }
@@ -296,10 +288,10 @@ fn draw_fault(edit rng: random.Rng, kind: FaultKind, payload_size: PayloadSize) 
 fn read_drawn_links(kind: FaultKind) -> List<(Estimate, F64)> {
   var rng = random.new(1), found = List<(Estimate, F64)>()
   for _ in 0..300 {
-    payload_size = draw_count(edit rng, 3000)
+    payload_size = draw_up_to(edit rng, 3000)
     fault = draw_fault(edit rng, kind, payload_size)
     usual_rate = draw_between(edit rng, 1e-7, 1e-2)
-    period = draw_count(edit rng, 30)
+    period = draw_up_to(edit rng, 30)
     seed = rng.next()
     (reading, truth) = read_damaged(300, (index, edit packet) => {
       sent = copy packet
@@ -414,10 +406,10 @@ test "so is any link with from one to half of its packets inverted, lost, or som
   inverted_share = each(1.0, 0.0, 0.5, 0.1)
   var rng = random.new(1), shown = 0
   for _ in 0..300 {
-    code = Code(499 + draw_count(edit rng, 9000), rng.next())
-    packets = 9 + draw_count(edit rng, 1000)
+    code = Code(499 + draw_up_to(edit rng, 9000), rng.next())
+    packets = 9 + draw_up_to(edit rng, 1000)
     usual_rate = draw_between(edit rng, 1e-6, 1e-2)
-    mishaps = List.filled_by(draw_count(edit rng, packets / 2), _ => {
+    mishaps = List.filled_by(draw_up_to(edit rng, packets / 2), _ => {
       if rng.chance(inverted_share) { Mishap.inverted } else { Mishap.lost }
     })
 

@@ -1,8 +1,9 @@
 // Readings after more packets than a test could send.
 
-import eec { Code, Tally }
+import eec { Code, PayloadSize, Tally }
 import random
-import ./traffic { send }
+import ./runs { Groups, Run }
+import ./traffic { draw_between, draw_up_to, send }
 
 // Of every four packets, two were undamaged, one was pure noise and one was inverted.
 test "430 million packets don't make a terrible link look good" {
@@ -16,4 +17,63 @@ test "430 million packets don't make a terrible link look good" {
   var rng = random.new(1)
   expect reading is :uneven(found) and found.low <= 0.375 <= found.high
   expect reading.compare(send(edit rng, Code(1500, 2027), 2000, 0.15).reading()) != :better
+}
+
+// In how many of 100 tries the run reads as it should.
+fn count_true(payload_size: PayloadSize, run: Run) -> Int {
+  var rng = random.new(1)
+  groups = Groups.sized(payload_size)
+  List.filled_by(100, _ => run.reads_truly(edit rng, groups)).count(is_true => is_true)
+}
+
+test "lost and inverted packets are uneven, with bounds that hold the mean, however many come" {
+  set_time_limit(120s)
+  payload_size = each(500, 1500)
+  packets = each(1_000_000, 3_000_000_000, 1 << 50)
+  run = each(
+    Run { packets, inverted: packets / 80, usual_rate: 1e-2 },
+    Run { packets, lost: packets / 5, inverted: packets / 10, usual_rate: 0.0 },
+    Run { packets, lost: packets / 4, inverted: packets / 4, usual_rate: 1e-4 },
+    Run { packets, inverted: packets / 2, usual_rate: 1e-2 },
+    Run { packets, lost: packets / 2, usual_rate: 0.0 },
+
+    // These few add less scatter than the lost ones could by luck, but more flips.
+    Run { packets, lost: packets / 4, inverted: packets.isqrt(), usual_rate: 0.0 },
+  )
+
+  expect count_true(payload_size, run) >= 95
+}
+
+test "so is any mix of them, from one packet to half, in runs of each length" {
+  set_time_limit(120s)
+  doublings = 4 + 5 * each(0..10)
+  var rng = random.new(doublings), held = 0
+  for _ in 0..300 {
+    groups = Groups.sized(499 + draw_up_to(edit rng, 1 << 20))
+    packets = min((1 << doublings) * draw_up_to(edit rng, 32), 1 << 50)
+
+    // Going by ratios alone would seldom give a large share of a long run.
+    strays = if rng.chance(0.5) {
+      packets / 2 / draw_up_to(edit rng, 8)
+    } else {
+      draw_up_to(edit rng, packets / 2)
+    }
+
+    fewer = draw_up_to(edit rng, strays + 1) - 1
+    lost = if rng.chance(0.5) { fewer } else { strays - fewer }
+    usual_rate = draw_between(edit rng, 1e-9, 1e-2)
+    run = Run { packets, lost, inverted: strays - lost, usual_rate }
+    if run.reads_truly(edit rng, groups) { held += 1 }
+  }
+
+  expect held >= 285
+}
+
+// Otherwise an upper bound of 1 would pass those.
+test "a link that only loses packets keeps an upper bound under twice its mean" {
+  packets = each(1_000_000, 3_000_000_000, 1 << 50)
+  run = Run { packets, lost: packets / each(2, 10, 1000), usual_rate: 1e-5 }
+  var rng = random.new(1)
+  reading = run.draw(edit rng, Groups.sized(1500)).reading()
+  expect reading is :uneven(found) and found.high < 2.0 * run.mean_rate()
 }

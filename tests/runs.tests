@@ -85,6 +85,35 @@ pub fn Groups.draw(self, edit rng: random.Rng, packets: Int, rates: ByBit) -> Ta
   Tally.from_list(header + failed + squares + worst)
 }
 
+// A run in which some of the packets are lost to pure noise, and some are inverted.
+pub data Run {
+  packets: Int,
+  lost: Int = 0,
+  inverted: Int = 0,
+  usual_rate: F64,
+  ratios: Ratios = :alike,
+}
+
+pub fn Run.mean_rate(self) -> F64 {
+  usual = F64(@packets - @lost - @inverted) * @usual_rate
+  (usual + F64(@lost) * 0.5 + F64(@inverted) * (1.0 - @usual_rate)) / F64(@packets)
+}
+
+pub fn Run.draw(self, edit rng: random.Rng, groups: Groups) -> Tally {
+  rates = @ratios.rates(@usual_rate)
+  var tally = groups.draw(edit rng, @packets - @lost - @inverted, rates)
+  tally.add(groups.draw(edit rng, @lost, [0.5; 8]))
+  tally.add(groups.draw(edit rng, @inverted, arrays.map(rates, rate => 1.0 - rate)))
+  tally
+}
+
+// Whether it reads as uneven if it has strays, or else as measured, with bounds that hold its mean.
+pub fn Run.reads_truly(self, edit rng: random.Rng, groups: Groups) -> Bool {
+  reading = @draw(edit rng, groups).reading()
+  found = reading.estimate() else return false
+  (reading is :uneven(_)) == (@lost + @inverted > 0) and found.low <= @mean_rate() <= found.high
+}
+
 fn sum_of_powers(histogram: [Int], power: Size) -> Int {
   List.filled_by(histogram.size, count => histogram[count] * Int(count).pow(power)).sum()
 }

@@ -38,7 +38,9 @@ pub fn send_by_bit(edit rng: random.Rng, code: Code, packets: Int, rates: [F64; 
 }
 
 // Draws how many bits are spared before the next flip.
-fn gap(edit rng: random.Rng, rate: F64) -> F64 { ((-rng.float()).log1p() / (-rate).log1p()).floor() }
+fn gap(edit rng: random.Rng, rate: F64) -> F64 {
+  ((-rng.float()).log1p() / (-rate).log1p()).floor()
+}
 
 pub fn undamaged(packets: Int) -> Tally {
   var rng = random.new(1)
@@ -53,4 +55,13 @@ pub fn sum_of(ticks: [Tally]) -> Tally {
   var total = Tally(1500)
   for tick in ticks { total.add(tick) }
   total
+}
+
+// Each ratio is equally likely.
+pub fn draw_between(edit rng: random.Rng, low: F64, high: F64) -> F64 {
+  low * (high / low).pow(rng.float())
+}
+
+pub fn draw_up_to(edit rng: random.Rng, most: Int) -> Int {
+  draw_between(edit rng, 1.0, F64(most + 1)).to_int_clamped(1, most)
 }
