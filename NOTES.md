@@ -7,7 +7,7 @@
 4. A group size that fails about half the time, which is 40% or more, is left out of the estimate. If all do, I'm told only that the link is beyond measurement.
 5. A bad link never reads as a good one, and the true error rate is within the bounds at least 95 times in 100. That covers steady links, fades up to pure noise, and the inverted packets of rule 7. Bursts, other inversions and other stuck patterns than zeros or ones are limits, which README.md gives.
 6. The checks cost me only a few percent of extra bits.
-7. A few lost or inverted packets don't pass for a steady link. Take ten packets or more, with payloads of 500 bytes or more, on a link whose usual rate is at most 1e-2. If from one to half of them are inverted or lost to pure noise, the reading is uneven and its bounds hold the mean rate, at least 95 times in 100.
+7. A few lost or inverted packets don't pass for a steady link. Take from ten packets to the most that a tally holds, with payloads of 500 bytes or more, on a link whose usual rate is at most 1e-2. If from one to half of them are inverted or lost to pure noise, the reading is uneven and its bounds hold the mean rate, at least 95 times in 100.
 8. The packet format stays, byte for byte, or the two ends of a link won't agree. That includes the draws from the seed, the order of the checks, the inverting of every other one, and the spare bits.
 9. A meter's tally is exactly the sum of the ticks in its span, in all that a tally keeps. A tick that has left leaves no trace in it.
 10. If one reading is better than another, that one is worse than it, and none is better than itself.
@@ -26,7 +26,7 @@
 - Sizes that are left out still count toward calling a link uneven, and toward the least that an uneven estimate can be. They never lower its rate, and raise it to no more than one flip for each failed check.
 - Where the totals alone are uneven, the upper bound comes from the smallest groups, unless the counts rule out a fade: a size clearly fails more than half the time, or more often for each of its bits than a smaller one. The bound is then about twice the largest share of checks that any size fails, and at most 1.
 - Where only the spread shows that a link is uneven, it keeps the estimate that its totals give.
-- In both cases, if a packet looks inverted, the upper bound goes up by the largest share of packets that could be.
+- In both cases, if a packet looks inverted, the upper bound goes up by the largest share of packets that could be. One that fails all 32 of its 13-bit groups always looks inverted, though in billions of lost packets some do that by luck.
 - Payloads of under 400 bytes are read by their totals alone.
 - If every size fails about half the time, the link is beyond measurement even with fewer than 32 checks of each. An empty tally has too few packets.
 - Up to seven spare bits at the end of a short trailer aren't checked. The sender always sets them to those bits of 0x55, and a repeater passes them on as they came.

@@ -27,7 +27,8 @@ const odd_level = 2
 // 1e-2.
 const inverted_failures = 24
 
-// A fade is suspected of inversions this often, at most. That only raises its upper bound.
+// A fade is suspected of inversions this often at most, until it has hundreds of millions of
+// packets. That only raises its upper bound.
 const suspicion_chance = 0.05
 
 // A fade is ruled out if its packets would all stay within the worst counts less often than this,
@@ -109,7 +110,10 @@ pub fn inverted_share(sizes: [Spread]) -> F64 {
   // A packet in a deep fade can fail that many by luck. But it also fails a quarter or more of its
   // smallest groups, which limits how many such packets there were.
   faded = odd.packets() * min(4.0 * sizes[0].failed_share(), 1.0)
-  if faded * chance_of_at_least(odd.worst, 0.5) > suspicion_chance { return 0.0 }
+  could_be_luck = faded * chance_of_at_least(odd.worst, 0.5) > suspicion_chance
+
+  // Once luck could fail every check, inverted packets have no higher count to show themselves by.
+  if could_be_luck and odd.worst < checks_per_packet { return 0.0 }
 
   // By Cantelli's inequality, no more of the counts than this can be so far above their mean.
   distance = F64(inverted_failures) - odd.mean()
