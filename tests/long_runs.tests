@@ -77,3 +77,10 @@ test "a link that only loses packets keeps an upper bound under twice its mean" 
   reading = run.draw(edit rng, Groups.sized(1500)).reading()
   expect reading is :uneven(found) and found.high < 2.0 * run.mean_rate()
 }
+
+// These are the expected counts at 1e-2, with no luck in them.
+test "20 billion packets don't make a steady link uneven" {
+  counts = [12672000000, 24842188800, 73912835437, 263114496454]
+  reading = Tally.from_counts(402, 20_000_000_000, counts).reading()
+  expect reading is :measured(found) and found.low <= 1e-2 <= found.high
+}
