@@ -3,7 +3,7 @@
 import eec { Code, PayloadSize, Tally }
 import random
 import ./runs { Groups, Run }
-import ./traffic { draw_between, draw_up_to, send }
+import ./traffic { draw_between, draw_up_to, send, totals_of }
 
 // Of every four packets, two were undamaged, one was pure noise and one was inverted.
 test "430 million packets don't make a terrible link look good" {
@@ -19,11 +19,11 @@ test "430 million packets don't make a terrible link look good" {
   expect reading.compare(send(edit rng, Code(1500, 2027), 2000, 0.15).reading()) != :better
 }
 
-// In how many of 100 tries the run reads as it should.
-fn count_true(payload_size: PayloadSize, run: Run) -> Int {
+// In how many tries the run reads as it should.
+fn count_true(payload_size: PayloadSize, run: Run, tries: Size = 100) -> Int {
   var rng = random.new(1)
   groups = Groups.sized(payload_size)
-  List.filled_by(100, _ => run.reads_truly(edit rng, groups)).count(is_true => is_true)
+  List.filled_by(tries, _ => run.reads_truly(edit rng, groups)).count(is_true => is_true)
 }
 
 test "lost and inverted packets are uneven, with bounds that hold the mean, however many come" {
@@ -83,4 +83,38 @@ test "20 billion packets don't make a steady link uneven" {
   counts = [12672000000, 24842188800, 73912835437, 263114496454]
   reading = Tally.from_counts(402, 20_000_000_000, counts).reading()
   expect reading is :measured(found) and found.low <= 1e-2 <= found.high
+}
+
+// The largest groups of these sizes don't all have the same number of bits.
+test "a steady link is measured in the largest tally, with bounds that hold its rate" {
+  payload_size = each(201, 399, 402, 510, 1502)
+  expect count_true(payload_size, Run { packets: 1 << 50, usual_rate: 1e-2 }) >= 95
+}
+
+test "so is one with any payload size and rate, by its whole tally or its totals" {
+  set_time_limit(120s)
+  largest_size = each(2048, 1 << 48)
+  packets = each(1000, 1_000_000_000, 1 << 40, 1 << 50)
+  var rng = random.new(1), whole = 0, by_totals = 0
+  for _ in 0..300 {
+    payload_size = PayloadSize(draw_up_to(edit rng, largest_size))
+
+    // Most of these leave the largest groups short of saturated, where their size matters most.
+    rate = min(draw_between(edit rng, 0.01, 100.0) / F64(payload_size), 0.2)
+    tally = Run { packets, usual_rate: rate }.draw(edit rng, Groups.sized(payload_size))
+    if is_measured_at(tally, rate) { whole += 1 }
+    if is_measured_at(totals_of(tally), rate) { by_totals += 1 }
+  }
+
+  expect whole >= 285 and by_totals >= 285
+}
+
+fn is_measured_at(tally: Tally, rate: F64) -> Bool {
+  tally.reading() is :measured(found) and found.low <= rate <= found.high
+}
+
+// Each size has its own unluckiest packet, and at this rate they come nearest to standing out.
+test "so is one with the most group sizes" {
+  set_time_limit(300s)
+  expect count_true(1 << 48, Run { packets: 1 << 50, usual_rate: 9.5779e-12 }, 2000) >= 1900
 }
