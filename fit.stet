@@ -208,11 +208,14 @@ fn failure_bound(size: Evidence, end: F64) -> F64 {
 
 // The chance of an odd number of flips in a group, which is (1 - (1 - 2 * rate)^bits) / 2. It's
 // written this way to stay accurate for tiny rates.
+//
+// If `group_bits` has a fraction, that share of the groups have one bit more than the rest.
 pub fn failure_chance(group_bits: F64, rate: F64) -> F64 {
-  -(group_bits * (-2.0 * rate).log1p()).expm1() / 2.0
+  whole_bits = group_bits.floor()
+  just_one(-(whole_bits * (-2.0 * rate).log1p()).expm1() / 2.0, (group_bits - whole_bits) * rate)
 }
 
-// How fast that chance rises with the rate.
+// About how fast that chance rises with the rate.
 fn failure_slope(group_bits: F64, rate: F64) -> F64 {
   group_bits * (1.0 - 2.0 * rate).pow(group_bits - 1.0)
 }

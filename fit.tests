@@ -11,6 +11,12 @@ test "the chance of failing is that of an odd number of flips" {
   }
 }
 
+test "where groups differ by a bit, it's the mean of their chances" {
+  rate = each(1e-15, 0.01, 0.3, 0.5)
+  mean = 0.75 * failure_chance(4.0, rate) + 0.25 * failure_chance(5.0, rate)
+  expect is_close(failure_chance(4.25, rate), mean)
+}
+
 test "one size gives the rate that inverts its share of failures" {
   // 2 * 0.1 * 0.9 is 18%.
   found = estimate_steady([Evidence { group_bits: 2.0, checks: 1000, failed: 180 }])
