@@ -18,6 +18,7 @@
 - Groups don't overlap, so the largest share out whatever bits the smaller ones leave.
 - A wrong seed needn't always show. README.md's warning is enough.
 - On a steady link of 1,500-byte payloads, both bounds are within 15% of the rate, 95 times in 100, from 20,000 packets at 1e-5, 2,000 at 1e-4, or 300 at 1e-3 or 0.02.
+- A steady link whose bits are alike stays measured, with bounds that hold, 95 times in 100, at any payload size and up to the largest tally.
 - A tally's size doesn't grow with its packets. It can be sent whole, as a short list of integers. A list of the wrong length, or with a number out of range, is refused.
 - A tally that includes any packets known only by their totals is read by its totals alone.
 - A receiver that puts out only zeros or only ones reads as beyond measurement, and not as a perfect link. Payloads of 1 to 24 and 32 to 49 bytes have one check of each size, and so too few packets until there are 32.

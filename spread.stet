@@ -15,6 +15,8 @@ const false_alarm_chance = 1e-5
 
 // A packet that's this unlikely stands out even in the largest tally, where a steady link has one
 // about once in 100 times. At a usual rate of 1e-2, 97 inverted packets in 100 are this unlikely.
+// Those false alarms would add up over the sizes, so only two counts are held to it: the one that
+// shows a lost packet, and the one that shows an inverted packet.
 const outlier_chance = 1e-17
 
 // Each size of a steady link is too scattered about once in 100,000 readings.
@@ -75,12 +77,14 @@ fn Spread.scatter_variance(self) -> F64 {
 pub fn is_steady(sizes: [Spread], worst_pair: u8) -> Bool {
   not sizes.any(size => size.has_outlier() or size.is_too_scattered())
     and not has_outlying_pair(sizes, worst_pair)
+    and not (sizes.get(odd_level) is some(odd) and stands_out(odd.worst_chance(), odd.packets()))
 }
 
 // This finds one terrible packet among many good ones.
-fn Spread.has_outlier(self) -> Bool {
-  stands_out(chance_of_at_least(@worst, @failed_share()), @packets())
-}
+fn Spread.has_outlier(self) -> Bool { @packets() * @worst_chance() < false_alarm_chance }
+
+// The chance that any one packet of a steady link does as badly as the worst did.
+fn Spread.worst_chance(self) -> F64 { chance_of_at_least(@worst, @failed_share()) }
 
 // Among billions of packets, a lost one only stands out in two sizes together. Giving all of their
 // checks the mean chance can only make it seem more likely.
