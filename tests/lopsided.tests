@@ -1,6 +1,8 @@
 // Steady links that flip some bits of a byte more often than others.
 
-import eec { Tally }
+import eec { PayloadSize, Tally }
+import random
+import ./runs { Groups, Ratios, Run }
 
 // The ratios were 1, 2, 4, 8, 1, 2, 4, 8, and the seed was 2027.
 test "the bounds hold the share that was flipped in 2,000 packets" {
@@ -10,4 +12,49 @@ test "the bounds hold the share that was flipped in 2,000 packets" {
   ]).reading()
 
   expect reading is :measured(found) and 7.5e-3 < found.low <= 1.001e-2 <= found.high < 1.25e-2
+}
+
+// The runs of which something holds under 95 times in 100, with a seed drawn for each of 200 tries.
+fn falling_short(
+  payload_size: PayloadSize,
+  runs: [Run],
+  holds: fn(edit random.Rng, Run, Groups) -> Bool,
+) -> List<Run> {
+  var rng = random.new(1)
+  dealt = List.filled_by(200, _ => Groups.dealt(payload_size, rng.next()))
+  runs.filter(run => dealt.count(groups => holds(edit rng, run, groups)) < 190)
+}
+
+test "the bounds hold the mean 95 times in 100, in short runs and long ones" {
+  set_time_limit(300s)
+  ratios = each(Ratios.qam_16, :qam_256)
+  runs = [1e-5, 2.7e-3, 1e-2, 0.02].flat_map(usual_rate => {
+    [1, 30, 600, 2000, 1 << 50].map(packets => Run { packets, usual_rate, ratios })
+  })
+
+  missed = falling_short(1500, runs, (edit rng, run, groups) => {
+    reading = run.draw(edit rng, groups).reading()
+    reading.estimate() is some(found) and found.low <= run.usual_rate <= found.high
+  })
+
+  expect missed == []
+}
+
+test "so do those of a link that also loses or inverts a few packets, which is uneven" {
+  set_time_limit(300s)
+  runs = [
+    Run { packets: 2000, lost: 1, usual_rate: 1e-2 },
+    Run { packets: 2000, lost: 5, usual_rate: 1e-2 },
+    Run { packets: 2000, inverted: 1, usual_rate: 1e-2 },
+    Run { packets: 100_000, lost: 5, usual_rate: 1e-4 },
+    Run { packets: 1 << 40, lost: 1, usual_rate: 1e-7 },
+    Run { packets: 1 << 50, inverted: (1 << 50) / 80, usual_rate: 1e-2 },
+  ].map(run => Run { ..run, ratios: :qam_256 })
+
+  missed = falling_short(
+    each(500, 1500),
+    runs,
+    (edit rng, run, groups) => run.reads_truly(edit rng, groups),
+  )
+  expect missed == []
 }
