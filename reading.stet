@@ -2,6 +2,8 @@
 
 import ./evidence { Evidence }
 import ./fit { Estimate }
+import ./layout { PayloadSize }
+import ./lopsided
 import ./spread { Spread }
 
 // With fewer checks of each size than this, a saturated size passes for a good one too often.
@@ -112,44 +114,79 @@ pub fn from_evidence(sizes: [Evidence], packets: Size) -> Reading {
   :measured(fit.estimate(usable, packets))
 }
 
-// Corrects the reading that the totals gave, by how the failures were spread over the packets.
-pub fn refine(by_totals: Reading, sizes: [Spread], worst_pair: u8) -> Reading {
+// Corrects the reading that the totals gave, by how the failures were spread over the packets, and
+// allows for a lopsided link.
+pub fn refine(
+  by_totals: Reading,
+  sizes: [Spread],
+  worst_pair: u8,
+  payload_size: PayloadSize,
+  packets: Size,
+) -> Reading {
   claim is_refinement(result, by_totals)
-  claim if result is :measured(found) { is_narrowed(found, by_totals, sizes) }
+  claim if result is :measured(found) { is_narrowed(found, by_totals, sizes, payload_size) }
 
+  totals = sizes.map(size => size.total)
   match by_totals {
     :measured(found) if spread.is_steady(sizes, worst_pair) => {
-      highest = spread.highest_mean_rate(usable_spreads(sizes))
-      :measured(Estimate { ..found, high: min(found.high, highest) })
+      :measured(bound_steady(found, usable_spreads(sizes), payload_size))
     }
-
-    // Either estimate's bounds allow for any fade, but an inverted packet has more flips than that.
     :measured(found) | :uneven(found) => {
-      :uneven(Estimate { ..found, high: min(found.high + spread.inverted_share(sizes), 1.0) })
+      var rough = found
+      if lopsided.could_explain(totals, payload_size) {
+        rough = widen(
+          rough,
+          fit.estimate(lopsided.discount(evidence.usable(totals), payload_size), packets),
+        )
+      }
+
+      // Those bounds allow for any fade, but an inverted packet has more flips than that.
+      :uneven(Estimate { ..rough, high: min(rough.high + spread.inverted_share(sizes), 1.0) })
     }
     :too_few_packets | :beyond_measurement => by_totals
   }
 }
 
-// The spread can move the upper bound, and make a measured link uneven. It changes nothing else.
+// The bounds hold the worst fade that the spread could hide, and the mean of a lopsided link.
+// Adding the two allowances together would put a steady link's bounds past 15%.
+pub fn bound_steady(found: Estimate, usable: [Spread], payload_size: PayloadSize) -> Estimate {
+  close = Estimate { ..found, high: min(found.high, spread.highest_mean_rate(usable)) }
+  widen(close, fit.estimate_steady(lopsided.discount(usable.map(size => size.total), payload_size)))
+}
+
+// Keeps the rate, and moves the bounds out to hold the other's.
+fn widen(found: Estimate, other: Estimate) -> Estimate {
+  Estimate { ..found, low: min(found.low, other.low), high: max(found.high, other.high) }
+}
+
+// A whole tally can move the upper bound, lower the lower one, and make a measured link uneven. It
+// changes nothing else.
 pub spec fn is_refinement(refined: Reading, by_totals: Reading) -> Bool {
   match (by_totals, refined) {
     (:measured(before), :measured(after))
         | (:measured(before), :uneven(after))
         | (:uneven(before), :uneven(after)) => {
-      identical(after.rate, before.rate) and identical(after.low, before.low)
+      identical(after.rate, before.rate) and not (after.low > before.low)
     }
     else => identical(refined, by_totals)
   }
 }
 
-// The sizes that are left out have no say in a measured link's closer bound.
-pub spec fn is_narrowed(found: Estimate, by_totals: Reading, sizes: [Spread]) -> Bool {
+// The sizes that are left out have no say in a measured link's bounds.
+pub spec fn is_narrowed(
+  found: Estimate,
+  by_totals: Reading,
+  sizes: [Spread],
+  payload_size: PayloadSize,
+) -> Bool {
   by_totals is :measured(before)
-    and identical(found.high, min(before.high, spread.highest_mean_rate(usable_spreads(sizes))))
+    and identical(found, bound_steady(before, usable_spreads(sizes), payload_size))
 }
 
 pub fn usable_spreads(sizes: [Spread]) -> [Spread] {
+  claim result.size <= sizes.size and identical(result, sizes[..result.size])
+  claim every size in result { 100 * size.total.failed < 40 * size.total.checks }
+
   sizes[..evidence.usable(sizes.map(size => size.total)).size]
 }
 

@@ -1,4 +1,4 @@
-import ./layout { Layout, PayloadSize }
+import ./layout { Layout }
 import ./tally { PacketCount, Tally }
 
 // The groups have 2, 4, 13, 49 and 312 bits, and each packet has 32 of each.

@@ -306,13 +306,13 @@ pub fn Tally.reading(self) -> Reading {
   claim if not @has_spread { identical(result, @reading_by_totals()) }
   claim if result is :measured(found) {
     identical(result, @reading_by_totals())
-      or reading.is_narrowed(found, @reading_by_totals(), @spreads())
+      or reading.is_narrowed(found, @reading_by_totals(), @spreads(), @layout.payload_size)
   }
 
   by_totals = @reading_by_totals()
   if not @has_spread or @layout.checks_per_level != spread.checks_per_packet { return by_totals }
 
-  reading.refine(by_totals, @spreads(), @worst_pair)
+  reading.refine(by_totals, @spreads(), @worst_pair, @layout.payload_size, @packets)
 }
 
 internal fn Tally.reading_by_totals(self) -> Reading {
