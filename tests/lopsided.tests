@@ -1,8 +1,9 @@
 // Steady links that flip some bits of a byte more often than others.
 
-import eec { PayloadSize, Tally }
+import eec { Code, Meter, PayloadSize, Reading, Tally }
 import random
 import ./runs { Groups, Ratios, Run }
+import ./traffic { send, send_by_bit }
 
 // The ratios were 1, 2, 4, 8, 1, 2, 4, 8, and the seed was 2027.
 test "the bounds hold the share that was flipped in 2,000 packets" {
@@ -57,4 +58,31 @@ test "so do those of a link that also loses or inverts a few packets, which is u
     (edit rng, run, groups) => run.reads_truly(edit rng, groups),
   )
   expect missed == []
+}
+
+// Odd bits were flipped twice as often as even ones, and the seed was 2027.
+test "3 million packets don't give a good link a useless upper bound" {
+  reading = Tally.from_list([
+    1500, 3000000, 1, 3, 18638, 39327, 125103, 471430, 2902786,
+    18748, 39821, 130153, 543418, 5623770, 2, 3, 4, 4, 9,
+  ]).reading()
+
+  var rng = random.new(1)
+  expect is_close(reading, 1e-4)
+  expect reading.compare(send(edit rng, Code(1500, 2027), 2000, 1e-2).reading()) == :better
+}
+
+// Whether it's measured, with bounds that hold the rate and are within 25% of it.
+fn is_close(reading: Reading, rate: F64) -> Bool {
+  reading is :measured(found) and 0.75 * rate < found.low <= rate <= found.high < 1.25 * rate
+}
+
+test "nor do 600 ticks of a meter on a still dish" {
+  code = Code(1500, 12)
+  var rng = random.new(1), meter = Meter(1500, 600)
+  for _ in 0..600 {
+    meter.tick(send_by_bit(edit rng, code, 100, Ratios.qam_16.rates(1e-3)))
+  }
+
+  expect meter.span() == 600 and is_close(meter.reading, 1e-3)
 }
