@@ -3,7 +3,7 @@
 import eec { Code, Meter, PayloadSize, Reading, Tally }
 import random
 import ./runs { Groups, Ratios, Run }
-import ./traffic { send, send_by_bit }
+import ./traffic { draw_between, draw_up_to, send, send_by_bit, totals_of }
 
 // The ratios were 1, 2, 4, 8, 1, 2, 4, 8, and the seed was 2027.
 test "the bounds hold the share that was flipped in 2,000 packets" {
@@ -85,4 +85,76 @@ test "nor do 600 ticks of a meter on a still dish" {
   }
 
   expect meter.span() == 600 and is_close(meter.reading, 1e-3)
+}
+
+test "it's measured within 25%, from as few packets as the 15% promise needs to the largest tally" {
+  set_time_limit(300s)
+  ratios = each(Ratios.qam_16, :qam_256)
+
+  // At 2.7e-3 and 0.0165, the largest size that was usable has just been left out.
+  least = [(1e-5, 20_000), (1e-4, 2000), (1e-3, 300), (2.7e-3, 300), (0.0165, 300), (0.02, 300)]
+  runs = least.flat_map(((usual_rate, fewest)) => {
+    [fewest, 10 * fewest, 1000 * fewest, 1 << 50].map(packets => Run {
+      packets,
+      usual_rate,
+      ratios,
+    })
+  })
+
+  missed = falling_short(1500, runs, (edit rng, run, groups) => {
+    is_close(run.draw(edit rng, groups).reading(), run.usual_rate)
+  })
+
+  expect missed == []
+}
+
+test "so are 60,000 packets at 1e-3, for 95 of the seeds from 1 to 100" {
+  var rng = random.new(1), close = 0
+  run = Run { packets: 60_000, usual_rate: 1e-3, ratios: :qam_256 }
+  for seed in 1..=100 {
+    if is_close(run.draw(edit rng, Groups.dealt(1500, u64(seed))).reading(), 1e-3) { close += 1 }
+  }
+
+  expect close >= 95
+}
+
+test "one lost packet leaves its upper bound under three times the mean" {
+  set_time_limit(120s)
+  runs = [1e-5, 1e-3, 1e-2].map(usual_rate => {
+    Run { packets: 100_000_000, lost: 1, usual_rate, ratios: :qam_256 }
+  })
+
+  missed = falling_short(1500, runs, (edit rng, run, groups) => {
+    run.draw(edit rng, groups).reading() is :uneven(found) and found.high < 3.0 * run.mean_rate()
+  })
+
+  expect missed == []
+}
+
+// The sizes disagree on a fade too, so allowing for lopsided links mustn't let one through.
+test "the bounds hold the mean of a fade, in runs of any length" {
+  set_time_limit(120s)
+  ratios = each(Ratios.alike, :qam_256)
+  var rng = random.new(1), held = 0
+  for _ in 0..400 {
+    groups = Groups.dealt(500, rng.next())
+    packets = 10 * draw_up_to(edit rng, 1 << 46)
+    faded = packets / (1 + draw_up_to(edit rng, min(packets - 1, 10_000)))
+    usual_rate = draw_between(edit rng, 1e-6, 0.02)
+    worst = usual_rate * draw_between(edit rng, 1.0, 10.0)
+    var tally = groups.draw(edit rng, packets - faded, ratios.rates(usual_rate))
+    tally.add(groups.draw(edit rng, faded, ratios.rates(worst)))
+    mean = usual_rate + (worst - usual_rate) * F64(faded) / F64(packets)
+    if tally.reading().estimate() is some(found) and found.low <= mean <= found.high { held += 1 }
+  }
+
+  expect held >= 380
+}
+
+// With no spread to show them, these would pass for a lopsided link forever.
+test "totals alone still show inverted packets in a long run" {
+  run = Run { packets: 1_000_000, inverted: 10_000, usual_rate: 1e-2 }
+  var rng = random.new(1)
+  reading = totals_of(run.draw(edit rng, Groups.sized(1500))).reading()
+  expect reading is :uneven(found) and found.low <= run.mean_rate() <= found.high
 }
