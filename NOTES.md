@@ -19,14 +19,14 @@
 - A wrong seed needn't always show. README.md's warning is enough.
 - On a steady link of 1,500-byte payloads, both bounds are within 15% of the rate, 95 times in 100, from 20,000 packets at 1e-5, 2,000 at 1e-4, or 300 at 1e-3 or 0.02.
 - A steady link whose bits are alike stays measured, with bounds that hold, 95 times in 100, at any payload size and up to the largest tally.
-- A link is steady even if it's lopsided, with a byte's bits flipped independently in the ratios 1, 2, 1, 2, 1, 2, 1, 2 or 1, 2, 4, 8, 1, 2, 4, 8. With whole tallies of 1,500-byte payloads, at a mean of 1e-5 to 0.02, its bounds hold the mean 95 times in 100 over drawn seeds, in a run of any length.
+- A link is steady even if it's lopsided, with a byte's bits flipped independently in the ratios 1, 2, 1, 2, 1, 2, 1, 2 or 1, 2, 4, 8, 1, 2, 4, 8. With whole tallies of 1,500-byte payloads, at a mean of 1e-5 to 0.02, its bounds hold the mean 95 times in 100 over drawn seeds, in a run of any length. From the packets that the 15% needs, it's as often measured, with both bounds within 25% of the mean.
 - A tally's size doesn't grow with its packets. It can be sent whole, as a short list of integers. A list of the wrong length, or with a number out of range, is refused.
 - A tally that includes any packets known only by their totals is read by its totals alone.
 - A receiver that puts out only zeros or only ones reads as beyond measurement, and not as a perfect link. Payloads of 1 to 24 and 32 to 49 bytes have one check of each size, and so too few packets until there are 32.
 - If the smallest groups fail 75% of the time or more, in at least 32 checks, the link is beyond measurement whatever the other sizes show.
 - A reading never gives a rate of 0 if any check failed. If only sizes that were left out saw damage, it's uneven.
 - Sizes that are left out still count toward calling a link uneven, and toward the least that an uneven estimate can be. They never lower its rate, and raise it to no more than one flip for each failed check.
-- Where the totals alone are uneven, the upper bound comes from the smallest groups, unless the counts rule out a fade: a size clearly fails more than half the time, or more often for each of its bits than a smaller one. The bound is then about twice the largest share of checks that any size fails, and at most 1.
+- Where the totals alone are uneven, the upper bound comes from the smallest groups, unless the counts rule out a fade: a size clearly fails more than half the time, or more often for each of its bits than a smaller one. The bound is then about twice the largest share of checks that any size fails, and at most 1. If the spread is uneven too, the counts have to rule it out by more than a lopsided link would.
 - Where only the spread shows that a link is uneven, it keeps the rate that its totals give, and their bounds widen to allow for a lopsided link.
 - In both cases, if a packet looks inverted, the upper bound goes up by the largest share of packets that could be. One that fails all 32 of its 13-bit groups always looks inverted, though in billions of lost packets some do that by luck.
 - Payloads of under 400 bytes are read by their totals alone.

@@ -117,7 +117,7 @@ pub fn trusted_rate(usable: [Evidence]) -> F64 {
 // But they cover the same few bits of every packet, and pass if it's inverted. So for other damage,
 // the bound comes from the size that fails most. Doubling it covers rates of over half, which fail
 // a group with an odd number of bits at least half the time.
-fn greatest_likely_rate(sizes: [Evidence]) -> F64 {
+pub fn greatest_likely_rate(sizes: [Evidence]) -> F64 {
   require sizes.size > 0
 
   if could_be_fade(sizes) { return failure_bound(sizes[0], 1.0) }

@@ -124,20 +124,28 @@ pub fn refine(
   packets: Size,
 ) -> Reading {
   claim is_refinement(result, by_totals)
-  claim if result is :measured(found) { is_narrowed(found, by_totals, sizes, payload_size) }
+  claim if result is :measured(found) { is_bounded(found, by_totals, sizes, payload_size, packets) }
 
   totals = sizes.map(size => size.total)
+  usable = evidence.usable(totals)
+  is_steady = spread.is_steady(sizes, worst_pair)
   match by_totals {
-    :measured(found) if spread.is_steady(sizes, worst_pair) => {
+    :measured(found) if is_steady => {
       :measured(bound_steady(found, usable_spreads(sizes), payload_size))
+    }
+    :uneven(_) if is_steady and lopsided.could_explain(totals, payload_size) => {
+      :measured(bound_steady(fit.estimate(usable, packets), usable_spreads(sizes), payload_size))
     }
     :measured(found) | :uneven(found) => {
       var rough = found
       if lopsided.could_explain(totals, payload_size) {
-        rough = widen(
-          rough,
-          fit.estimate(lopsided.discount(evidence.usable(totals), payload_size), packets),
-        )
+        rough = widen(rough, fit.estimate(lopsided.discount(usable, payload_size), packets))
+      }
+
+      // A lopsided link that fades can have totals that seem to rule out a fade.
+      if not is_steady {
+        highest = fit.greatest_likely_rate(lopsided.discount(totals, payload_size))
+        rough.high = min(rough.high, max(highest, rough.rate))
       }
 
       // Those bounds allow for any fade, but an inverted packet has more flips than that.
@@ -149,7 +157,7 @@ pub fn refine(
 
 // The bounds hold the worst fade that the spread could hide, and the mean of a lopsided link.
 // Adding the two allowances together would put a steady link's bounds past 15%.
-pub fn bound_steady(found: Estimate, usable: [Spread], payload_size: PayloadSize) -> Estimate {
+fn bound_steady(found: Estimate, usable: [Spread], payload_size: PayloadSize) -> Estimate {
   close = Estimate { ..found, high: min(found.high, spread.highest_mean_rate(usable)) }
   widen(close, fit.estimate_steady(lopsided.discount(usable.map(size => size.total), payload_size)))
 }
@@ -160,7 +168,7 @@ fn widen(found: Estimate, other: Estimate) -> Estimate {
 }
 
 // A whole tally can move the upper bound, lower the lower one, and make a measured link uneven. It
-// changes nothing else.
+// changes nothing else, unless it makes an uneven link measured, which `is_bounded` covers.
 pub spec fn is_refinement(refined: Reading, by_totals: Reading) -> Bool {
   match (by_totals, refined) {
     (:measured(before), :measured(after))
@@ -168,19 +176,22 @@ pub spec fn is_refinement(refined: Reading, by_totals: Reading) -> Bool {
         | (:uneven(before), :uneven(after)) => {
       identical(after.rate, before.rate) and not (after.low > before.low)
     }
+    (:uneven(_), :measured(_)) => true
     else => identical(refined, by_totals)
   }
 }
 
-// The sizes that are left out have no say in a measured link's bounds.
-pub spec fn is_narrowed(
+// The sizes that are left out have no say in a measured link's rate or bounds.
+pub spec fn is_bounded(
   found: Estimate,
   by_totals: Reading,
   sizes: [Spread],
   payload_size: PayloadSize,
+  packets: Size,
 ) -> Bool {
-  by_totals is :measured(before)
-    and identical(found, bound_steady(before, usable_spreads(sizes), payload_size))
+  usable = evidence.usable(sizes.map(size => size.total))
+  fitted = if by_totals is :measured(before) { before } else { fit.estimate(usable, packets) }
+  identical(found, bound_steady(fitted, usable_spreads(sizes), payload_size))
 }
 
 pub fn usable_spreads(sizes: [Spread]) -> [Spread] {

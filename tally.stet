@@ -306,7 +306,7 @@ pub fn Tally.reading(self) -> Reading {
   claim if not @has_spread { identical(result, @reading_by_totals()) }
   claim if result is :measured(found) {
     identical(result, @reading_by_totals())
-      or reading.is_narrowed(found, @reading_by_totals(), @spreads(), @layout.payload_size)
+      or reading.is_bounded(found, @reading_by_totals(), @spreads(), @layout.payload_size, @packets)
   }
 
   by_totals = @reading_by_totals()
