@@ -1,6 +1,6 @@
 // The meter's exact rules.
 
-import eec { Best, Code, Meter, Tally }
+import eec { Best, Code, Comparison, Meter, Tally }
 import random
 import ./traffic { send, sum_of, totals_of, undamaged }
 
@@ -52,6 +52,20 @@ test "the best outlasts the memory, and the earliest wins a tie" {
 
   expect meter.best == Best { tick: 2, reading: undamaged(200).reading() }
   expect meter.comparison() == :worse
+}
+
+test "a lost packet isn't worse than the best until the best's tick has left the span" {
+  (memory, best_tick, span, comparison) =
+    each((600, 5, 6, Comparison.unclear), (3, 3, 3, Comparison.worse))
+  var meter = Meter(1500, memory), unlucky = undamaged(99)
+  unlucky.add(Tally.from_list([1500, 1, 1, 32] + [16; 5] + [256; 5] + [16; 5]))
+  for _ in 0..5 { meter.tick(undamaged(100)) }
+  meter.tick(unlucky)
+
+  best = meter.best else panic("no best")
+  expect best.tick == best_tick and meter.span() == span
+  expect meter.reading.compare(best.reading) == :worse
+  expect meter.comparison() == comparison
 }
 
 test "an uneven reading can be the best" {
