@@ -68,6 +68,9 @@ pub fn Meter.span(self) -> Size { @kept.size }
 pub fn Meter.comparison(self) -> Comparison {
   claim result == if @best is some(best) { @reading.compare(best.reading) } else { :unclear }
 
+  // The crew is never sent back to a tick that the present reading is still made from.
+  claim if result is :worse { @best is some(best) and @last_tick - best.tick >= @span() }
+
   best = @best else return :unclear
   @reading.compare(best.reading)
 }

@@ -180,6 +180,31 @@ test "so does one that loses or inverts a packet in 1,000" {
   expect settled >= 95
 }
 
+test "a still dish that loses a packet in 1,000 is never called worse" {
+  set_time_limit(600s)
+  held = count_runs((edit rng, edit meter) => not says_worse(edit rng, edit meter, 600, 1e-5))
+  expect held >= 95
+}
+
+test "but it is within 10 ticks of a step to 1e-3" {
+  set_time_limit(120s)
+  held = count_runs((edit rng, edit meter) => {
+    not says_worse(edit rng, edit meter, 100, 1e-5) and says_worse(edit rng, edit meter, 10, 1e-3)
+  })
+
+  expect held >= 95
+}
+
+// Gives the meter ticks in which one packet in 1,000 is lost, and stops early if it says worse.
+fn says_worse(edit rng: random.Rng, edit meter: Meter, ticks: Int, error_rate: F64) -> Bool {
+  for _ in 0..ticks {
+    meter.tick(Link { strays: :lost }.draw(edit rng, error_rate))
+    if meter.comparison() == :worse { return true }
+  }
+
+  false
+}
+
 test "a stray isn't a move even if it's the only packet of its tick" {
   stray_tick = each(0, 1, 50)
   var rng = random.new(1), meter = Meter(1500, 600)
