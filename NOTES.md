@@ -5,7 +5,7 @@
 2. The checks that fail depend on the damage alone, and never on the payload.
 3. Tallies from separate batches add up to exactly the tally of all their packets, in any order or grouping, and in all that they keep.
 4. A group size that fails about half the time, which is 40% or more, is left out of the estimate. If all do, I'm told only that the link is beyond measurement.
-5. A bad link never reads as a good one, and the true error rate is within the bounds at least 95 times in 100. That covers steady links, fades up to pure noise, and the inverted packets of rule 7. Bursts, other inversions and other stuck patterns than zeros or ones are limits, which README.md gives.
+5. A bad link never reads as a good one, however long I watch it, and the true error rate is within the bounds at least 95 times in 100. That covers steady links, fades up to pure noise, and the inverted packets of rule 7. Bursts, other inversions and other stuck patterns than zeros or ones are limits, which README.md gives.
 6. The checks cost me only a few percent of extra bits.
 7. A few lost or inverted packets don't pass for a steady link. Take from ten packets to the most that a tally holds, with payloads of 500 bytes or more, on a link whose usual rate is at most 1e-2. If from one to half of them are inverted or lost to pure noise, the reading is uneven and its bounds hold the mean rate, at least 95 times in 100.
 8. The packet format stays, byte for byte, or the two ends of a link won't agree. That includes the draws from the seed, the order of the checks, the inverting of every other one, and the spare bits.
@@ -13,6 +13,7 @@
 10. If one reading is better than another, that one is worse than it, and none is better than itself.
 11. A repeater's change never counts as damage, and never hides any. The packet fails just the checks that it failed before, even for damage in the bytes that were written over, so the far tower reads the whole route.
 12. After a repeater's change, the payload has its bytes at its offset, and all the other bytes are as they were. A change that's refused leaves the whole packet as it was.
+13. A meter never says "worse" while its best's tick is in its span.
 
 ## Other rules
 - Groups don't overlap, so the largest share out whatever bits the smaller ones leave.
@@ -43,6 +44,6 @@
   - While the rate drifts by up to 5% a tick, between 1e-4 and 1e-2, the estimate is within a factor of 1.5 of that tick's rate.
   - At a usual rate of 1e-5 to 1e-2, with one packet in 1,000 lost or inverted, it settles as on a steady link, and follows a tenfold step within 10 ticks.
 - A reading with an estimate is better than another if its upper bound is under the other's lower bound, or under 0.2 if the other is beyond measurement. Worse is the reverse, and all else is unclear. So are two made-up estimates that are each under the other, for the sake of rule 10.
-- A meter's best is the reading with the lowest upper bound that it has given, and the earliest wins a tie. It outlasts the memory. With no best, the comparison is unclear.
+- A meter's best is the reading with the lowest upper bound that it has given, and the earliest wins a tie. It outlasts the memory. The comparison is unclear with no best, or while the best's tick is in the span. Once that tick has left, for any reason, the present reading is compared with the best.
 - A tick takes under 5 ms at any memory, and a full meter stops growing.
 - A meter only finds a move where it has at least two packets on each side of it.

@@ -64,14 +64,24 @@ pub fn Meter.new(payload_size: PayloadSize, memory: Memory) -> Meter {
 // How many of the newest ticks the meter uses.
 pub fn Meter.span(self) -> Size { @kept.size }
 
-// How the present reading compares with the best.
+// How the present reading compares with the best. It's unclear while the best's tick is in the
+// span, since the meter has found no move since then.
 pub fn Meter.comparison(self) -> Comparison {
-  claim result == if @best is some(best) { @reading.compare(best.reading) } else { :unclear }
+  spec first_tick = @last_tick - @span() + 1
+
+  claim result
+    == if @best is some(best) and best.tick < first_tick {
+      @reading.compare(best.reading)
+    } else {
+      :unclear
+    }
 
   // The crew is never sent back to a tick that the present reading is still made from.
   claim if result is :worse { @best is some(best) and @last_tick - best.tick >= @span() }
 
   best = @best else return :unclear
+  if best.tick > @last_tick - @span() { return :unclear }
+
   @reading.compare(best.reading)
 }
 

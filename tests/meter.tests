@@ -154,6 +154,13 @@ test "a meter agrees with a plain list of all its ticks" (memory: ShortMemory, r
 
     expect meter.best == estimates.min_by(((high, best)) => (high, best.tick))?.1
 
+    in_span = List.filled_by(meter.span(), age => ticks.size - age)
+    if meter.best is some(best) and not in_span.has(best.tick) {
+      expect meter.comparison() == meter.reading.compare(best.reading)
+    } else {
+      expect meter.comparison() == :unclear
+    }
+
     // Otherwise the crew would be sent back to a worse position than they have.
     expect meter.comparison() != :better
   }
