@@ -126,33 +126,31 @@ pub fn refine(
   claim is_refinement(result, by_totals)
   claim if result is :measured(found) { is_bounded(found, by_totals, sizes, payload_size, packets) }
 
+  var estimate = by_totals.estimate() else return by_totals
+  is_steady = spread.is_steady(sizes, worst_pair)
+  if is_steady and by_totals is :measured(_) {
+    return :measured(bound_steady(estimate, usable_spreads(sizes), payload_size))
+  }
+
   totals = sizes.map(size => size.total)
   usable = evidence.usable(totals)
-  is_steady = spread.is_steady(sizes, worst_pair)
-  match by_totals {
-    :measured(found) if is_steady => {
-      :measured(bound_steady(found, usable_spreads(sizes), payload_size))
+  if lopsided.could_explain(totals, payload_size) {
+    if is_steady {
+      fitted = fit.estimate(usable, packets)
+      return :measured(bound_steady(fitted, usable_spreads(sizes), payload_size))
     }
-    :uneven(_) if is_steady and lopsided.could_explain(totals, payload_size) => {
-      :measured(bound_steady(fit.estimate(usable, packets), usable_spreads(sizes), payload_size))
-    }
-    :measured(found) | :uneven(found) => {
-      var rough = found
-      if lopsided.could_explain(totals, payload_size) {
-        rough = widen(rough, fit.estimate(lopsided.discount(usable, payload_size), packets))
-      }
 
-      // A lopsided link that fades can have totals that seem to rule out a fade.
-      if not is_steady {
-        highest = fit.greatest_likely_rate(lopsided.discount(totals, payload_size))
-        rough.high = min(rough.high, max(highest, rough.rate))
-      }
-
-      // Those bounds allow for any fade, but an inverted packet has more flips than that.
-      :uneven(Estimate { ..rough, high: min(rough.high + spread.inverted_share(sizes), 1.0) })
-    }
-    :too_few_packets | :beyond_measurement => by_totals
+    estimate = widen(estimate, fit.estimate(lopsided.discount(usable, payload_size), packets))
   }
+
+  // A lopsided link that fades can have totals that seem to rule out a fade.
+  if not is_steady {
+    highest = fit.greatest_likely_rate(lopsided.discount(totals, payload_size))
+    estimate.high = min(estimate.high, max(highest, estimate.rate))
+  }
+
+  // Those bounds allow for any fade, but an inverted packet has more flips than that.
+  :uneven(Estimate { ..estimate, high: min(estimate.high + spread.inverted_share(sizes), 1.0) })
 }
 
 // The bounds hold the worst fade that the spread could hide, and the mean of a lopsided link.
