@@ -1,7 +1,6 @@
 // Draws the whole tally of a run in one go, so that the largest takes no longer than a small one.
 // It follows each group by its own bits, and shares no formula with the package.
 
-import arrays
 import eec { Code, Layout, PayloadSize, Tally }
 import random
 import ../bench/trials { draw_count }
@@ -18,7 +17,9 @@ pub table Ratios | ratios: ByBit {
 }
 
 pub fn Ratios.rates(self, mean_rate: F64) -> ByBit {
-  arrays.map(@ratios, ratio => mean_rate * ratio * 8.0 / @ratios.sum())
+  var rates = copy @ratios
+  for edit rate in rates { rate = mean_rate * rate * 8.0 / @ratios.sum() }
+  rates
 }
 
 // `bits` has each check's group, in the trailer's order, as its number of bits at each place.
@@ -100,10 +101,11 @@ pub fn Run.mean_rate(self) -> F64 {
 }
 
 pub fn Run.draw(self, edit rng: random.Rng, groups: Groups) -> Tally {
-  rates = @ratios.rates(@usual_rate)
+  var rates = @ratios.rates(@usual_rate)
   var tally = groups.draw(edit rng, @packets - @lost - @inverted, rates)
   tally.add(groups.draw(edit rng, @lost, [0.5; 8]))
-  tally.add(groups.draw(edit rng, @inverted, arrays.map(rates, rate => 1.0 - rate)))
+  for edit rate in rates { rate = 1.0 - rate }
+  tally.add(groups.draw(edit rng, @inverted, rates))
   tally
 }
 
