@@ -5,7 +5,7 @@
 2. The checks that fail depend on the damage alone, and never on the payload.
 3. Tallies from separate batches add up to exactly the tally of all their packets, in any order or grouping, and in all that they keep.
 4. A group size that fails about half the time, which is 40% or more, is left out of the estimate. If all do, I'm told only that the link is beyond measurement.
-5. A bad link never reads as a good one, however long I watch it, and the true error rate is within the bounds at least 95 times in 100. That covers steady links, fades up to pure noise, and the inverted packets of rule 7. Bursts, other inversions and other stuck patterns than zeros or ones are limits, which README.md gives.
+5. A bad link never reads as a good one, however long I watch it, and the true error rate is within the bounds at least 95 times in 100. That covers steady links, fades up to pure noise, and the inverted packets of rule 7. Bursts, other inversions, other lopsided links than those below and other stuck patterns than zeros or ones are limits, which README.md gives.
 6. The checks cost me only a few percent of extra bits.
 7. A few lost or inverted packets don't pass for a steady link. Take from ten packets to the most that a tally holds, with payloads of 500 bytes or more, on a link whose usual rate is at most 1e-2. If from one to half of them are inverted or lost to pure noise, the reading is uneven and its bounds hold the mean rate, at least 95 times in 100.
 8. The packet format stays, byte for byte, or the two ends of a link won't agree. That includes the draws from the seed, the order of the checks, the inverting of every other one, and the spare bits.

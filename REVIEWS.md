@@ -1,4 +1,5 @@
 # Reviews
+The four bugs below have since been fixed, and so has the gap in which a still dish that loses packets is called `:worse` within the meter's memory.
 
 ## 2027-01-08, at 9a25d39
 Two bugs, both in very long runs. None was found in encoding, repeaters or the meter's search for a move.
