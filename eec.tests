@@ -165,3 +165,9 @@ test trailer_hex {
   9001, 1      => "4f445169d54d8a23536a1c8731878ddcf412c075d8d4bfbbae80ec04"
   1_000_003, 1 => "770bd761a7ec5c6b677dc44fca12b5dbd81028af56a2aa1b22281cd35e3d07c66dd7d6e20e351ab0"
 }
+
+test "the seed only makes a difference to payloads of 8 bytes or more" {
+  (seed, trailer_of_eight) = each((1, "51"), (2, "57"), (2027, "5d"))
+  expect codec.hex(Code(7, u64(seed)).encode([1, 2, 3, 4, 5, 6, 7])[7..]) == "50"
+  expect codec.hex(Code(8, u64(seed)).encode([1, 2, 3, 4, 5, 6, 7, 8])[8..]) == trailer_of_eight
+}

@@ -1,4 +1,8 @@
+import ./eec { Code }
 import ./layout { Layout }
+import ./simulation/tallies {
+  copies_of, inverted_packet, lost_packet, steady_tally, sum_of, totals_of,
+}
 import ./tally { PacketCount, Tally }
 
 // The groups have 2, 4, 13, 49 and 312 bits, and each packet has 32 of each.
@@ -93,18 +97,10 @@ test "so do counts that one rate explains" {
 
 type Count = Int where 0 <= it <= 32
 
-// The whole tally of some packets that each had these counts.
-fn copies_of(counts: [Count], packets: Int) -> Tally {
-  header: List<Int> = [1500, packets, 1, counts[0] + counts[1]]
-  failed = counts.map(count => packets * count)
-  squares = counts.map(count => packets * count * count)
-  Tally.from_list(header + failed + squares + counts.map(count => Int(count)))
-}
-
 test "so does any spread of them" (batches: [([Count; 5], u32)], divisor: u8) {
   var tally = copies_of([0; 5], 1)
   for (counts, more) in batches {
-    tally.add(copies_of(counts.map(count => Count(count / (Int(divisor) + 1))), Int(more) + 1))
+    tally.add(copies_of(counts.map(count => count / (Int(divisor) + 1)), Int(more) + 1))
   }
 
   if tally.reading() is :measured(found) | :uneven(found) {
@@ -129,6 +125,40 @@ test "there's no estimate until each size has 32 checks" {
   expect Tally.from_counts(64, 15, [0; 5]).reading() == :too_few_packets
   expect Tally.from_counts(64, 16, [0; 5]).reading() is :measured(_)
   expect reading_of(1, [0; 5]) is :measured(_)
+}
+
+test "a steady link's whole tally gives a closer upper bound than its totals do" {
+  expect "{steady_tally().reading()}" == "9.99e-4 (9.43e-4 to 1.09e-3)"
+  expect "{totals_of(steady_tally()).reading()}" == "9.99e-4 (9.44e-4 to 1.43e-3)"
+}
+
+test "one lost packet makes a steady link uneven, and an inverted one raises its bound further" {
+  with_lost = sum_of([steady_tally(), lost_packet()])
+  with_inverted = sum_of([steady_tally(), inverted_packet()])
+  expect "{with_lost.reading()}" == "uneven, roughly 1.03e-3 (9.72e-4 to 5.22e-3)"
+  expect "{with_inverted.reading()}" == "uneven, roughly 1.03e-3 (9.65e-4 to 8.82e-3)"
+}
+
+test "a lopsided link is measured, but is uneven with a lost packet or by its totals alone" {
+  whole = Tally.from_list([
+    1500, 3000000, 1, 3, 18638, 39327, 125103, 471430, 2902786,
+    18748, 39821, 130153, 543418, 5623770, 2, 3, 4, 4, 9,
+  ])
+
+  with_lost = sum_of([whole, lost_packet()])
+  expect "{whole.reading()}" == "1.00e-4 (9.92e-5 to 1.01e-4)"
+  expect "{with_lost.reading()}" == "uneven, roughly 1.01e-4 (9.75e-5 to 2.31e-4)"
+  expect "{totals_of(whole).reading()}" == "uneven, roughly 1.01e-4 (9.75e-5 to 6.06e-2)"
+}
+
+fn read_one_undamaged(payload_size: PayloadSize) -> Text {
+  code = Code(payload_size, 1)
+  "{code.inspect(code.encode(List.filled(payload_size, u8(0)))).reading()}"
+}
+
+test read_one_undamaged {
+  399 => "too few packets"
+  400 => "no errors seen (under 1.03e-3)"
 }
 
 test "a reading prints in a few words" {

@@ -1,6 +1,7 @@
 import random
 import ./demo/link
 import ./eec { Code, Layout, PayloadSize, Tally }
+import ./simulation/tallies { Level }
 
 // One size's spread, from each packet's count of failed checks.
 fn spread_of(counts: [Int], group_bits: F64 = 13.0) -> Spread {
@@ -58,12 +59,16 @@ fn long_steady_run(payload_size: PayloadSize, packets: Int, rate: F64) -> Tally 
     (1.0 - (1.0 - 2.0 * rate).pow(layout.group_bits(level))) / 2.0
   })
 
-  failed = chances.map(chance => for_all(packets, 32.0 * chance))
-  squares = chances.map(chance => for_all(packets, 32.0 * chance * (1.0 + 31.0 * chance)))
-  worst = chances.map(chance => unluckiest(packets, 32, chance))
+  levels = chances.map(chance => {
+    Level {
+      failed: for_all(packets, 32.0 * chance),
+      squares: for_all(packets, 32.0 * chance * (1.0 + 31.0 * chance)),
+      worst: unluckiest(packets, 32, chance),
+    }
+  })
+
   worst_pair = unluckiest(packets, 64, (chances[0] + chances[1]) / 2.0)
-  header: List<Int> = [payload_size, packets, 1, worst_pair]
-  Tally.from_list(header + failed + squares + worst)
+  tallies.from_levels(payload_size, packets, levels, worst_pair)
 }
 
 fn unluckiest(packets: Int, checks: Size, chance: F64) -> Int {

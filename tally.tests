@@ -32,6 +32,12 @@ test "counts that no packets could give are refused" {
   expect Tally.from_counts(1500, max_packets + 1, [0; 5]) fails :too_many_packets
 }
 
+test "a tally's refusals print as sentences" {
+  expect "{TallyError.different_payload_sizes}" == "the tallies are for payloads of different sizes"
+  expect "{TallyError.too_many_packets}" == "a tally holds at most 2^50 packets"
+  expect "{TallyError.impossible_counts}" == "no packets could give those counts"
+}
+
 test "a tally that's rebuilt from its counts is the same tally" (
   payload_size: PayloadSize,
   packets: PacketCount,

@@ -3,13 +3,11 @@
 import eec { Code, Meter, Tally }
 import random
 import extra/timing
+import ../simulation/tallies { steady_tally }
 
 fn main() {
   var rng = random.new(1)
-  steady = Tally.from_list([
-    1500, 300, 1, 3, 19, 38, 123, 448, 2229, 21, 42, 171, 1100, 18271, 2, 2, 3, 6, 15,
-  ])
-
+  steady = steady_tally()
   var full = Meter(1500, 10_000)
   for _ in 0..10_000 { full.tick(steady) }
   report = timing.run((edit bench) => {

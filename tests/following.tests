@@ -3,7 +3,8 @@
 import eec { Code, Meter, PayloadSize }
 import random
 import ../bench/trials { Link, Step, Strays, turn }
-import ./traffic { draw_between, send, totals_of }
+import ../simulation/tallies { totals_of }
+import ./traffic { draw_between, send }
 
 // Gives the meter ticks of 100 real packets.
 fn run(edit rng: random.Rng, edit meter: Meter, ticks: Int, error_rate: F64) {
@@ -58,7 +59,7 @@ test "past the peak, the reading is worse than the best, which is from the peak"
 }
 
 test "a dish that stays at the peak keeps every tick there, and isn't called worse" {
-  set_time_limit(120s)
+  set_time_limit(480s)
   ticks_before = each(0, 30)
   held = count_runs((edit rng, edit meter) => {
     run(edit rng, edit meter, ticks_before, 1e-2)

@@ -2,8 +2,9 @@
 
 import eec { Code, PayloadSize, Tally }
 import random
+import ../simulation/tallies { totals_of }
 import ./runs { Groups, Run }
-import ./traffic { draw_between, draw_up_to, send, totals_of }
+import ./traffic { draw_between, draw_up_to, send }
 
 // Of every four packets, two were undamaged, one was pure noise and one was inverted.
 test "430 million packets don't make a terrible link look good" {

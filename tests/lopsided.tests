@@ -2,8 +2,9 @@
 
 import eec { Code, Meter, PayloadSize, Reading, Tally }
 import random
+import ../simulation/tallies { totals_of }
 import ./runs { Groups, Ratios, Run }
-import ./traffic { draw_between, draw_up_to, send, send_by_bit, totals_of }
+import ./traffic { draw_between, draw_up_to, send, send_by_bit }
 
 // The ratios were 1, 2, 4, 8, 1, 2, 4, 8, and the seed was 2027.
 test "the bounds hold the share that was flipped in 2,000 packets" {

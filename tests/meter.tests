@@ -1,8 +1,9 @@
 // The meter's exact rules.
 
-import eec { Best, Code, Comparison, Meter, Tally }
+import eec { Best, Code, Comparison, Meter, Tally, TickError }
 import random
-import ./traffic { send, sum_of, totals_of, undamaged }
+import ../simulation/tallies { lost_packet, steady_tally, sum_of, totals_of }
+import ./traffic { send, undamaged }
 
 test "a new meter has a span of 0 and an empty tally" {
   meter = Meter(1500, each(1, 600, 10_000))
@@ -12,6 +13,7 @@ test "a new meter has a span of 0 and an empty tally" {
 }
 
 test "a lost packet makes the reading uneven until its tick is too old, and then leaves no trace" {
+  set_time_limit(120s)
   code = Code(1500, 1)
   var rng = random.new(1), held = 0
   for _ in 0..100 {
@@ -58,7 +60,7 @@ test "a lost packet isn't worse than the best until the best's tick has left the
   (memory, best_tick, span, comparison) =
     each((600, 5, 6, Comparison.unclear), (3, 3, 3, Comparison.worse))
   var meter = Meter(1500, memory), unlucky = undamaged(99)
-  unlucky.add(Tally.from_list([1500, 1, 1, 32] + [16; 5] + [256; 5] + [16; 5]))
+  unlucky.add(lost_packet())
   for _ in 0..5 { meter.tick(undamaged(100)) }
   meter.tick(unlucky)
 
@@ -66,6 +68,27 @@ test "a lost packet isn't worse than the best until the best's tick has left the
   expect best.tick == best_tick and meter.span() == span
   expect meter.reading.compare(best.reading) == :worse
   expect meter.comparison() == comparison
+}
+
+test "a tick of one lost packet isn't a move, but two such ticks are" {
+  var meter = Meter(1500, 600)
+  for _ in 0..5 { meter.tick(undamaged(100)) }
+  meter.tick(lost_packet())
+  expect "{meter.reading}" == "uneven, roughly 3.33e-4 (1.31e-5 to 1.78e-3)"
+  expect meter.span() == 6 and meter.best?.tick == 5 and meter.comparison() == :unclear
+
+  meter.tick(lost_packet())
+  expect meter.reading == :beyond_measurement
+  expect meter.span() == 1 and meter.best?.tick == 5 and meter.comparison() == :worse
+}
+
+test "a link that comes back noisier after a silence is worse than its best" {
+  var meter = Meter(1500, 600)
+  for _ in 0..5 { meter.tick(undamaged(100)) }
+  for _ in 0..3 { meter.tick(Tally(1500)) }
+  meter.tick(steady_tally())
+  expect meter.reading == steady_tally().reading()
+  expect meter.span() == 4 and meter.best?.tick == 5 and meter.comparison() == :worse
 }
 
 test "an uneven reading can be the best" {
@@ -104,6 +127,12 @@ test "a tick that's known only by its totals leaves no trace, and nor does one t
   expect meter == before
   meter.tick(undamaged(100))
   expect meter.last_tick == 4
+}
+
+test "a meter's refusals print as sentences" {
+  expect "{TickError.different_payload_size}"
+    == "the tick and the meter are for payloads of different sizes"
+  expect "{TickError.too_many_packets}" == "a tick holds at most 2^36 packets"
 }
 
 test "the longest memory holds the largest ticks" {

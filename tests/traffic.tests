@@ -47,16 +47,6 @@ pub fn undamaged(packets: Int) -> Tally {
   send(edit rng, Code(1500, 1), packets, 0.0)
 }
 
-pub fn totals_of(tally: Tally) -> Tally {
-  Tally.from_counts(tally.layout.payload_size, tally.packets, tally.counts())
-}
-
-pub fn sum_of(ticks: [Tally]) -> Tally {
-  var total = Tally(1500)
-  for tick in ticks { total.add(tick) }
-  total
-}
-
 // Each ratio is equally likely.
 pub fn draw_between(edit rng: random.Rng, low: F64, high: F64) -> F64 {
   low * (high / low).pow(rng.float())
