@@ -1,10 +1,12 @@
 // Turns what each group size showed into what the crew is told.
 
 import ./evidence { Evidence }
+import ./fade_by_totals { estimate_allowing_fades }
 import ./fit { Estimate }
 import ./layout { PayloadSize }
 import ./lopsided
 import ./spread { Spread }
+import ./uneven
 
 // With fewer checks of each size than this, a saturated size passes for a good one too often.
 const min_checks = 32
@@ -92,11 +94,11 @@ pub fn from_evidence(sizes: [Evidence], packets: Size) -> Reading {
   }
 
   claim if result is :measured(found) {
-    identical(found, fit.estimate(evidence.usable(sizes), packets))
+    identical(found, estimate_allowing_fades(evidence.usable(sizes), packets))
   }
 
   claim if result is :uneven(found) {
-    fit.is_uneven_estimate(found, sizes, fit.trusted_rate(evidence.usable(sizes)))
+    uneven.is_uneven_estimate(found, sizes, uneven.trusted_rate(evidence.usable(sizes)))
   }
 
   if sizes.all(size => size.checks == 0) { return :too_few_packets }
@@ -106,12 +108,12 @@ pub fn from_evidence(sizes: [Evidence], packets: Size) -> Reading {
 
   usable = evidence.usable(sizes)
   if not fit.agree(sizes) or would_hide_damage(usable, sizes) {
-    return :uneven(fit.estimate_uneven(sizes))
+    return :uneven(uneven.estimate(sizes))
   }
 
   if usable.is_empty() { return :beyond_measurement }
 
-  :measured(fit.estimate(usable, packets))
+  :measured(estimate_allowing_fades(usable, packets))
 }
 
 // Corrects the reading that the totals gave, by how the failures were spread over the packets, and
@@ -136,16 +138,17 @@ pub fn refine(
   usable = evidence.usable(totals)
   if lopsided.could_explain(totals, payload_size) {
     if is_steady {
-      fitted = fit.estimate(usable, packets)
+      fitted = estimate_allowing_fades(usable, packets)
       return :measured(bound_steady(fitted, usable_spreads(sizes), payload_size))
     }
 
-    estimate = widen(estimate, fit.estimate(lopsided.discount(usable, payload_size), packets))
+    estimate =
+      widen(estimate, estimate_allowing_fades(lopsided.discount(usable, payload_size), packets))
   }
 
   // A lopsided link that fades can have totals that seem to rule out a fade.
   if not is_steady {
-    highest = fit.greatest_likely_rate(lopsided.discount(totals, payload_size))
+    highest = uneven.greatest_likely_rate(lopsided.discount(totals, payload_size))
     estimate.high = min(estimate.high, max(highest, estimate.rate))
   }
 
@@ -188,7 +191,12 @@ pub spec fn is_bounded(
   packets: Size,
 ) -> Bool {
   usable = evidence.usable(sizes.map(size => size.total))
-  fitted = if by_totals is :measured(before) { before } else { fit.estimate(usable, packets) }
+  fitted = if by_totals is :measured(before) {
+    before
+  } else {
+    estimate_allowing_fades(usable, packets)
+  }
+
   identical(found, bound_steady(fitted, usable_spreads(sizes), payload_size))
 }
 

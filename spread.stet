@@ -4,7 +4,7 @@
 // an inversion scatters the counts more than that, even where the totals pass for steady.
 
 import ./evidence { Evidence }
-import ./fit { fade_steps, failure_chance, farthest, noise_rate }
+import ./fit { failure_chance, farthest, noise_rate, rough_steps }
 
 // A spread is only used where a packet has this many checks of each size, which takes a payload of
 // 400 bytes. With fewer, one packet says too little about its own rate.
@@ -144,10 +144,10 @@ pub fn highest_mean_rate(sizes: [Spread]) -> F64 {
       // The rest have at most this rate, since fewer of their flips cancel than at the steady one.
       rest = steady * failures_left(sizes, allowed, share, rate) / allowed
       rest >= 0.0 and could_hide(sizes, rest, share, rate)
-    }, fade_steps)
+    }, rough_steps)
 
     left = failures_left(sizes, allowed, share, faded)
-    usual = farthest(0.0, steady, rate => failures_at(sizes, rate) <= left, fade_steps)
+    usual = farthest(0.0, steady, rate => failures_at(sizes, rate) <= left, rough_steps)
     highest = max(highest, share * faded + (1.0 - share) * usual)
     share *= 2.0
   }

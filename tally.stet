@@ -1,11 +1,12 @@
 // Counts the checks that failed, for each group size, over any number of packets.
 
 import ./evidence { Evidence }
-import ./fit
+import ./fade_by_totals { estimate_allowing_fades }
 import ./layout { Layout, PayloadSize, max_levels }
 import ./reading { Reading }
 import ./spread { Spread }
 import ./trailer
+import ./uneven
 
 // This keeps every count, and every sum of them or their squares, inside an Int. It's over three
 // years of ten million packets a second.
@@ -317,11 +318,11 @@ pub fn Tally.reading(self) -> Reading {
 
 internal fn Tally.reading_by_totals(self) -> Reading {
   claim if result is :measured(found) {
-    identical(found, fit.estimate(evidence.usable(@evidence()), @packets))
+    identical(found, estimate_allowing_fades(evidence.usable(@evidence()), @packets))
   }
 
   claim if result is :uneven(found) {
-    fit.is_uneven_estimate(found, @evidence(), fit.trusted_rate(evidence.usable(@evidence())))
+    uneven.is_uneven_estimate(found, @evidence(), uneven.trusted_rate(evidence.usable(@evidence())))
   }
 
   reading.from_evidence(@evidence(), @packets)
