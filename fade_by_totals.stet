@@ -2,8 +2,8 @@
 //
 // A packet of pure noise fails only half of its checks, however many bits it has. So a few faded
 // packets can add many flips and hardly move the totals. Every measured link starts with the upper
-// bound from here. `highest_mean_rate` bounds the same mean by how the packets differed, and where
-// that's known, a reading takes the lower of the two.
+// bound from here. `fade_by_spread.highest_mean_rate` bounds the same mean by how the packets
+// differed, and where that's known, a reading takes the lower of the two.
 
 import ./evidence { Evidence }
 import ./fit { Estimate, deviance, failure_chance, just_one, noise_rate }

@@ -6,7 +6,7 @@
 import ./evidence { Evidence }
 import ./fit
 import ./layout { PayloadSize }
-import ./spread { checks_per_packet }
+import ./spread { checks_per_size }
 
 // The variance of the bits' rates, over the square of their mean. It's 0.51 for the ratios 1, 2, 4
 // and 8, and the rest is room to spare. With much more, the bounds at 0.02 wouldn't be within 15%.
@@ -36,8 +36,8 @@ pub fn discount(sizes: [Evidence], payload_size: PayloadSize) -> List<Evidence> 
 // How much a size's chance of failing varies from seed to seed.
 fn mix_variance(group_bits: F64, chance: F64, payload_size: PayloadSize) -> F64 {
   // The checks' own bits fill whole bytes, so their mix is even. So is that of the whole payload.
-  bits = F64(checks_per_packet) * group_bits
-  dealt = bits - F64(checks_per_packet)
+  bits = F64(checks_per_size) * group_bits
+  dealt = bits - F64(checks_per_size)
   variance = rate_variance * dealt * (1.0 - dealt / F64(8 * payload_size)) / bits.powi(2)
 
   // If the rate is off by 1%, the chance is off by 1% of this.

@@ -1,11 +1,14 @@
 // Turns what each group size showed into what the crew is told.
 
 import ./evidence { Evidence }
+import ./fade_by_spread
 import ./fade_by_totals { estimate_allowing_fades }
 import ./fit { Estimate }
+import ./inversions
 import ./layout { PayloadSize }
 import ./lopsided
 import ./spread { Spread }
+import ./steadiness
 import ./uneven
 
 // With fewer checks of each size than this, a saturated size passes for a good one too often.
@@ -129,7 +132,7 @@ pub fn refine(
   claim if result is :measured(found) { is_bounded(found, by_totals, sizes, payload_size, packets) }
 
   var estimate = by_totals.estimate() else return by_totals
-  is_steady = spread.is_steady(sizes, worst_pair)
+  is_steady = steadiness.packets_are_alike(sizes, worst_pair)
   if is_steady and by_totals is :measured(_) {
     return :measured(bound_steady(estimate, usable_spreads(sizes), payload_size))
   }
@@ -153,13 +156,13 @@ pub fn refine(
   }
 
   // Those bounds allow for any fade, but an inverted packet has more flips than that.
-  :uneven(Estimate { ..estimate, high: min(estimate.high + spread.inverted_share(sizes), 1.0) })
+  :uneven(Estimate { ..estimate, high: min(estimate.high + inversions.inverted_share(sizes), 1.0) })
 }
 
 // The bounds hold the worst fade that the spread could hide, and the mean of a lopsided link.
 // Adding the two allowances together would put a steady link's bounds past 15%.
 fn bound_steady(found: Estimate, usable: [Spread], payload_size: PayloadSize) -> Estimate {
-  close = Estimate { ..found, high: min(found.high, spread.highest_mean_rate(usable)) }
+  close = Estimate { ..found, high: min(found.high, fade_by_spread.highest_mean_rate(usable)) }
   widen(close, fit.estimate_steady(lopsided.discount(usable.map(size => size.total), payload_size)))
 }
 

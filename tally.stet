@@ -311,7 +311,7 @@ pub fn Tally.reading(self) -> Reading {
   }
 
   by_totals = @reading_by_totals()
-  if not @has_spread or @layout.checks_per_level != spread.checks_per_packet { return by_totals }
+  if not @has_spread or @layout.checks_per_level != spread.checks_per_size { return by_totals }
 
   reading.refine(by_totals, @spreads(), @worst_pair, @layout.payload_size, @packets)
 }
