@@ -7,7 +7,7 @@ import ./evidence { Evidence }
 import ./fit { failure_chance }
 
 // A spread is only used where a packet has this many checks of each size, which takes a payload of
-// 400 bytes. With fewer, one packet says too little about its own rate.
+// 400 bytes.
 pub const checks_per_size = 32
 
 // What one group size showed. `squares` is the sum of the square of each packet's count of failed

@@ -4,7 +4,9 @@ import ./evidence { Evidence }
 import ./fade_by_totals { estimate_allowing_fades }
 import ./layout { Layout, PayloadSize, max_levels }
 import ./reading { Reading }
+import ./refining { Batch }
 import ./spread { Spread }
+import ./totals { judge_totals }
 import ./trailer
 import ./uneven
 
@@ -303,17 +305,21 @@ pub fn Tally.reading(self) -> Reading {
     evidence.usable(@evidence()).any(size => size.failed > 0)
   }
 
-  claim reading.is_refinement(result, @reading_by_totals())
+  claim refining.is_refinement(result, @reading_by_totals())
   claim if not @has_spread { identical(result, @reading_by_totals()) }
   claim if result is :measured(found) {
     identical(result, @reading_by_totals())
-      or reading.is_bounded(found, @reading_by_totals(), @spreads(), @layout.payload_size, @packets)
+      or refining.is_bounded(found, @reading_by_totals(), @batch())
   }
 
   by_totals = @reading_by_totals()
-  if not @has_spread or @layout.checks_per_level != spread.checks_per_size { return by_totals }
+  if @has_useful_spread() { refining.refine(by_totals, @batch()) } else { by_totals }
+}
 
-  reading.refine(by_totals, @spreads(), @worst_pair, @layout.payload_size, @packets)
+// Payloads of under 400 bytes are read by their totals alone. They have fewer checks of each size,
+// so one packet says too little about its own rate.
+fn Tally.has_useful_spread(self) -> Bool {
+  @has_spread and @layout.checks_per_level == spread.checks_per_size
 }
 
 internal fn Tally.reading_by_totals(self) -> Reading {
@@ -325,14 +331,18 @@ internal fn Tally.reading_by_totals(self) -> Reading {
     uneven.is_uneven_estimate(found, @evidence(), uneven.trusted_rate(evidence.usable(@evidence())))
   }
 
-  reading.from_evidence(@evidence(), @packets)
+  judge_totals(@evidence(), @packets)
 }
 
-internal fn Tally.spreads(self) -> List<Spread> {
-  totals = @evidence()
-  List.filled_by(totals.size, level => {
-    Spread { total: totals[level], squares: @squares[level], worst: @worst[level] }
+internal fn Tally.batch(self) -> Batch {
+  claim identical(result.totals(), @evidence())
+
+  sizes = @evidence()
+  spreads = List.filled_by(sizes.size, level => {
+    Spread { total: sizes[level], squares: @squares[level], worst: @worst[level] }
   })
+
+  Batch { payload_size: @layout.payload_size, packets: @packets, spreads, worst_pair: @worst_pair }
 }
 
 // Whether no check has failed.

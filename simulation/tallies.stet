@@ -1,6 +1,6 @@
-// Makes whole tallies from counts, with no packets behind them.
+// Makes tallies from counts, with no packets behind them.
 
-import eec { PayloadSize, Tally }
+import eec { PayloadSize, Reading, Tally }
 
 // What a whole tally keeps for one group size.
 pub data Level { failed: Int, squares: Int, worst: Int }
@@ -40,6 +40,11 @@ pub fn steady_tally() -> Tally {
 
 pub fn totals_of(tally: Tally) -> Tally {
   Tally.from_counts(tally.layout.payload_size, tally.packets, tally.counts())
+}
+
+// The groups have 2, 4, 13, 49 and 312 bits, and each packet has 32 of each.
+pub fn read_totals(packets: Int, counts: [Int]) -> Reading {
+  Tally.from_counts(1500, packets, counts).reading()
 }
 
 pub fn sum_of(batches: [Tally]) -> Tally {
