@@ -146,5 +146,5 @@ fn count_stale(layout: Layout, kept: [Tally]) -> Size {
   latest = kept.last_items(silent_ticks)
   if latest.all(tick => tick.packets == 0) { return kept.size - latest.size }
 
-  moves.ticks_before_move(layout, kept)
+  moves.ticks_to_drop(layout, kept)
 }

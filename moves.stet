@@ -5,6 +5,7 @@
 
 import ./fit
 import ./layout { Layout }
+import ./spread
 import ./tally { Tally }
 import ./ticks { can_sum, max_tick_packets }
 
@@ -16,43 +17,68 @@ const move_contrast = 32.0
 // The gap between splits is about the distance to the nearer end of the run, divided by this.
 const split_spacing = 8
 
-// Returns how many of the ticks may have come before a move, or 0 if there's no sign of one. They
-// have to be given oldest first.
+// How many of the oldest ticks to drop because the link has moved, or 0 if there's no sign that it
+// has. They have to be given oldest first.
 //
 // A good tick too few does little harm, but an old one that looks new, by luck or by a lost packet,
 // could stay for as long as the memory. So this goes by the newest split that shows the move, not
-// the clearest, and only trusts the later half of the ticks since then.
-pub fn ticks_before_move(layout: Layout, ticks: [Tally]) -> Size {
+// the clearest, and also drops the earlier half of the ticks since then.
+pub fn ticks_to_drop(layout: Layout, ticks: [Tally]) -> Size {
   proved require can_sum(layout, ticks)
 
   claim result == 0 or result < ticks.size
 
-  var older = Tally(layout.payload_size), splits = List<(Size, Tally)>(), next = 1
+  before_move = find_newest_move(layout, ticks) else return 0
+  before_move + (ticks.size - before_move) / 2
+}
+
+// The position of the newest split whose two sides differ.
+//
+// A worst count can't be taken back out of a tally, so neither side can be had from the other. The
+// older sides are added up first, going forward, and the newer ones on the way back.
+fn find_newest_move(layout: Layout, ticks: [Tally]) -> Size? {
+  proved require can_sum(layout, ticks)
+
+  claim if result is some(at) { at < ticks.size }
+
+  var splits = splits_of(layout, ticks), newer = Tally(layout.payload_size)
+  for at, tick in reverse ticks {
+    invariant newer.layout == layout and newer.packets <= (ticks.size - at) * max_tick_packets
+    invariant splits.all(split => split.older.layout == layout)
+
+    newer.add(tick) catch _ { panic("a full memory fits in a tally") }
+    if splits.last() is some(split) and split.at == at {
+      if contrast(split.older, newer) > move_contrast { return at }
+      splits.pop()
+    }
+  }
+
+  none
+}
+
+// A place to look for a move, and the sum of the ticks before it.
+data Split { at: Size, older: Tally }
+
+// They come oldest first, and are closest together near the ends of the run.
+fn splits_of(layout: Layout, ticks: [Tally]) -> List<Split> {
+  proved require can_sum(layout, ticks)
+
+  claim result.all(split => split.older.layout == layout)
+
+  var older = Tally(layout.payload_size), splits = List<Split>(), next = 1
   for at, tick in ticks {
     invariant older.layout == layout and older.packets <= at * max_tick_packets
-    invariant splits.all(((_, before)) => before.layout == layout)
+    invariant splits.all(split => split.older.layout == layout)
 
     if at == next {
-      splits.push((at, older))
+      splits.push(Split { at, older })
       next += max(min(at, ticks.size - at) / split_spacing, 1)
     }
 
     older.add(tick) catch _ { panic("a full memory fits in a tally") }
   }
 
-  var newer = Tally(layout.payload_size)
-  for at, tick in reverse ticks {
-    invariant newer.layout == layout and newer.packets <= (ticks.size - at) * max_tick_packets
-    invariant splits.all(((_, before)) => before.layout == layout)
-
-    newer.add(tick) catch _ { panic("a full memory fits in a tally") }
-    if splits.last() is some((split, before)) and split == at {
-      if contrast(before, newer) > move_contrast { return at + (ticks.size - at) / 2 }
-      splits.pop()
-    }
-  }
-
-  0
+  splits
 }
 
 // How strongly any one group size says that two batches came from different links.
@@ -83,9 +109,9 @@ fn dispersion(batch: Tally, level: Size) -> F64 {
 
   if not batch.has_spread { return 1.0 }
 
-  failed = F64(batch.failed[level])
-  mean = failed / F64(batch.packets)
-  variance = (F64(batch.squares[level]) - failed * mean) / F64(batch.packets - 1)
-  steady = mean * F64(batch.checks() - batch.failed[level]) / F64(batch.checks())
+  failed = batch.failed[level]
+  packets = F64(batch.packets)
+  variance = spread.scatter_of(packets, failed, batch.squares[level]) / (packets - 1.0)
+  steady = F64(failed) / packets * F64(batch.checks() - failed) / F64(batch.checks())
   if variance > steady { variance / steady } else { 1.0 }
 }

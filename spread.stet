@@ -22,8 +22,7 @@ pub fn Spread.mean(self) -> F64 { F64(@total.failed) / @packets() }
 
 pub fn Spread.chance_at(self, rate: F64) -> F64 { failure_chance(@total.group_bits, rate) }
 
-// The sum of the squared distances from each packet's count to the mean.
-pub fn Spread.scatter(self) -> F64 { max(F64(@squares) - F64(@total.failed) * @mean(), 0.0) }
+pub fn Spread.scatter(self) -> F64 { scatter_of(@packets(), @total.failed, @squares) }
 
 // How much more scatter there is than a steady link with the same total would have.
 pub fn Spread.excess_scatter(self) -> F64 {
@@ -33,6 +32,12 @@ pub fn Spread.excess_scatter(self) -> F64 {
 // How much that varies on a steady link.
 pub fn Spread.scatter_variance(self) -> F64 {
   2.0 * (@packets() - 1.0) * count_variance(@failed_share()).powi(2)
+}
+
+// The sum of the squared distances from each packet's count to the mean, at any payload size.
+pub fn scatter_of(packets: F64, failed: Int, squares: Int) -> F64 {
+  mean = F64(failed) / packets
+  max(F64(squares) - F64(failed) * mean, 0.0)
 }
 
 // The variance of a packet's count, if each check fails with this chance.
