@@ -1,7 +1,6 @@
 import codec
 import random
-
-type TestedSize = Int where 1 <= it <= 3000
+import ./tests/helpers { TestedSize }
 
 fn random_bytes(size: Size, seed: u64) -> List<u8> {
   var rng = random.stream(seed, 1)

@@ -1,5 +1,6 @@
 import random
 import ./layout { PayloadSize }
+import ./tests/helpers { TestedSize }
 
 // The plain version follows each bit by its number, and uses no masks. It returns the payload bits
 // in each group, by level and then by check.
@@ -60,8 +61,6 @@ test "every small payload size gives the plain version's parities" {
 test "so do sizes on each side of a change of layout" {
   expect_plain_answers(each(499, 500, 511, 512, 1500, 2047, 2048, 8191, 8192, 9001, 65536), 7)
 }
-
-type TestedSize = Int where 1 <= it <= 3000
 
 test "so does any size, with any seed" (payload_size: TestedSize, seed: u64) {
   expect_plain_answers(payload_size, seed)

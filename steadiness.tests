@@ -1,8 +1,8 @@
-import random
 import ./demo/link
 import ./eec { Code, Layout, PayloadSize, Tally }
 import ./simulation/spreads { spread_of }
 import ./simulation/tallies { Level }
+import ./tests/helpers { bounds_hold, count_tries }
 
 test "packets that all have the same count are alike" {
   expect packets_are_alike([spread_of(List.filled(each(1, 2, 1000), each(0, 1, 16, 32)))], 0)
@@ -57,14 +57,13 @@ test "one lost or inverted packet shows in the longest run, but its unluckiest p
   expect steady.reading() is :measured(_)
 
   truth = (F64(packets) * rate + worst_rate) / F64(packets + 1)
-  var rng = random.new(1), shown = 0
-  for _ in 0..1000 {
+  shown = count_tries(1000, (edit rng) => {
     var packet = code.encode(rng.bytes(code.payload_size()))
     _ = link.add_noise(edit rng, edit packet, worst_rate)
     var tally = code.inspect(packet)
     tally.add(steady)
-    if tally.reading() is :uneven(found) and found.low <= truth <= found.high { shown += 1 }
-  }
+    tally.reading() is :uneven(found) and bounds_hold(found, truth)
+  })
 
   expect shown >= 950
 }

@@ -89,6 +89,10 @@ pub fn Link.ticks_to_follow(self, edit rng: random.Rng, step: Step, most: Int) -
   none
 }
 
+pub fn Link.follows(self, edit rng: random.Rng, step: Step, most_ticks: Int) -> Bool {
+  @ticks_to_follow(edit rng, step, most_ticks) is not none
+}
+
 // On how many ticks the estimate isn't within a factor of 1.5 of that tick's rate.
 pub fn Link.count_misses(self, edit rng: random.Rng, error_rates: [F64]) -> Int {
   var meter = Meter(@payload_size, 600), misses = 0

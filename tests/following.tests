@@ -4,28 +4,13 @@ import eec { Code, Meter, PayloadSize }
 import random
 import ../bench/trials { Link, Step, Strays, turn }
 import ../simulation/tallies { totals_of }
-import ./traffic { draw_between, send }
+import ./helpers { bounds_hold, count_tries, draw_between }
+import ./traffic { send }
 
 // Gives the meter ticks of 100 real packets.
 fn run(edit rng: random.Rng, edit meter: Meter, ticks: Int, error_rate: F64) {
   code = Code(1500, 1)
   for _ in 0..ticks { meter.tick(send(edit rng, code, 100, error_rate)) }
-}
-
-// In how many of 100 runs something holds of a new meter.
-fn count_runs(holds: fn(edit random.Rng, edit Meter) -> Bool) -> Int {
-  var rng = random.new(1), held = 0
-  for _ in 0..100 {
-    var meter = Meter(1500, 600)
-    if holds(edit rng, edit meter) { held += 1 }
-  }
-
-  held
-}
-
-fn has_bounds_around(meter: Meter, error_rate: F64, within: F64 = F64.infinity()) -> Bool {
-  found = meter.reading.estimate() else return false
-  (1.0 - within) * error_rate < found.low <= error_rate <= found.high < (1.0 + within) * error_rate
 }
 
 fn is_near(meter: Meter, error_rate: F64) -> Bool {
@@ -34,15 +19,17 @@ fn is_near(meter: Meter, error_rate: F64) -> Bool {
 
 test "the meter drops the old rate within three ticks, and closes in on the new one" {
   set_time_limit(120s)
-  held = count_runs((edit rng, edit meter) => {
+  held = count_tries(100, (edit rng) => {
+    var meter = Meter(1500, 600)
     run(edit rng, edit meter, 100, 1e-3)
     if meter.span() != 100 { return false }
 
     run(edit rng, edit meter, 3, 1e-4)
-    if meter.span() > 3 or not has_bounds_around(meter, 1e-4) { return false }
+    first = meter.reading.estimate() else return false
+    if meter.span() > 3 or not bounds_hold(first, 1e-4) { return false }
 
     run(edit rng, edit meter, 30, 1e-4)
-    has_bounds_around(meter, 1e-4, within: 0.15)
+    meter.reading.estimate() is some(found) and bounds_hold(found, 1e-4, within: 0.15)
   })
 
   expect held >= 95
@@ -50,7 +37,8 @@ test "the meter drops the old rate within three ticks, and closes in on the new 
 
 test "past the peak, the reading is worse than the best, which is from the peak" {
   set_time_limit(120s)
-  held = count_runs((edit rng, edit meter) => {
+  held = count_tries(100, (edit rng) => {
+    var meter = Meter(1500, 600)
     for error_rate in [1e-2, 1e-4, 1e-3] { run(edit rng, edit meter, 30, error_rate) }
     meter.best is some(best) and 31 <= best.tick <= 60 and meter.comparison() == :worse
   })
@@ -61,7 +49,8 @@ test "past the peak, the reading is worse than the best, which is from the peak"
 test "a dish that stays at the peak keeps every tick there, and isn't called worse" {
   set_time_limit(480s)
   ticks_before = each(0, 30)
-  held = count_runs((edit rng, edit meter) => {
+  held = count_tries(100, (edit rng) => {
+    var meter = Meter(1500, 600)
     run(edit rng, edit meter, ticks_before, 1e-2)
     run(edit rng, edit meter, 200, 1e-4)
     meter.span() == 200 and meter.comparison() == :unclear
@@ -73,7 +62,8 @@ test "a dish that stays at the peak keeps every tick there, and isn't called wor
 test "the estimate follows a slow turn through the peak and out again" {
   set_time_limit(120s)
   falling = List.filled_by(90, at => 1e-2 * 0.95.powi(at))
-  held = count_runs((edit rng, edit meter) => {
+  held = count_tries(100, (edit rng) => {
+    var meter = Meter(1500, 600)
     var near = 0
     for error_rate in falling + falling.reversed() {
       run(edit rng, edit meter, 1, error_rate)
@@ -86,46 +76,41 @@ test "the estimate follows a slow turn through the peak and out again" {
   expect held >= 95
 }
 
-// In how many of 100 runs every tick from before the step has left within `most` ticks.
-fn count_followed(link: Link, step: Step, most: Int) -> Int {
-  var rng = random.new(1), followed = 0
-  for _ in 0..100 {
-    if link.ticks_to_follow(edit rng, step, most) is not none { followed += 1 }
-  }
-
-  followed
-}
-
 test "a tenfold step is followed within 3 ticks, and a twofold one within 10" {
   set_time_limit(120s)
   (low, high, most) =
     each((1e-5, 1e-4, 3), (0.05, 0.5, 3), (1e-5, 0.5, 3), (1e-4, 2e-4, 10), (0.05, 0.1, 10))
 
   (before, after) = each((low, high), (high, low))
-  expect count_followed(Link {}, Step { before, after }, most) >= 95
+  step = Step { before, after }
+  expect count_tries(100, (edit rng) => Link {}.follows(edit rng, step, most)) >= 95
 }
 
 test "so is one after a long rest" {
   set_time_limit(300s)
-  expect count_followed(Link {}, Step { before: 2e-4, after: 1e-4, steady_ticks: 150 }, 10) >= 95
+  step = Step { before: 2e-4, after: 1e-4, steady_ticks: 150 }
+  expect count_tries(100, (edit rng) => Link {}.follows(edit rng, step, 10)) >= 95
 }
 
 test "a tenfold step is followed within 10 ticks, among stray packets" {
   set_time_limit(120s)
   strays = each(Strays.lost, :inverted)
   (before, after) = each((1e-5, 1e-4), (1e-4, 1e-5), (1e-3, 1e-2), (1e-2, 1e-3))
-  expect count_followed(Link { strays }, Step { before, after }, 10) >= 95
+  step = Step { before, after }
+  expect count_tries(100, (edit rng) => Link { strays }.follows(edit rng, step, 10)) >= 95
 }
 
 test "with a tenth of the traffic, a step that takes several ticks to show leaves none behind" {
   set_time_limit(120s)
   (before, after) = each((1e-4, 2e-4), (2e-4, 1e-4))
-  expect count_followed(Link { packets: 10 }, Step { before, after, steady_ticks: 50 }, 20) >= 95
+  step = Step { before, after, steady_ticks: 50 }
+  expect count_tries(100, (edit rng) => Link { packets: 10 }.follows(edit rng, step, 20)) >= 95
 }
 
 test "the last tick before a step leaves, even if a lost packet makes it look like the next" {
   set_time_limit(120s)
-  held = count_runs((edit rng, edit meter) => {
+  held = count_tries(100, (edit rng) => {
+    var meter = Meter(1500, 600)
     for _ in 0..4 {
       run(edit rng, edit meter, 4, 1e-5)
       var unlucky = send(edit rng, Code(1500, 1), 99, 1e-5)
@@ -149,23 +134,19 @@ test "the estimate stays near on every tick of a turn, even one that starts from
     turn(1e-2, 20, 0.95, 3e-3),
   )
 
-  var rng = random.new(1), held = 0
-  for _ in 0..100 {
-    if Link {}.count_misses(edit rng, error_rates) == 0 { held += 1 }
-  }
+  held = count_tries(100, (edit rng) => { Link {}.count_misses(edit rng, error_rates) == 0 })
 
   expect held >= 95
 }
 
 test "a steady link keeps all of 600 ticks, whatever its payload size, traffic and rate" {
   set_time_limit(600s)
-  var rng = random.new(1), settled = 0
-  for _ in 0..100 {
+  settled = count_tries(100, (edit rng) => {
     payload_size = PayloadSize(draw_between(edit rng, 1.0, 70_000.0).to_int_clamped(1, 70_000))
     packets = draw_between(edit rng, 1.0, 200.0).to_int_clamped(1, 200)
     error_rate = draw_between(edit rng, 1e-7, 0.5)
-    if Link { payload_size, packets }.settles(edit rng, error_rate) { settled += 1 }
-  }
+    Link { payload_size, packets }.settles(edit rng, error_rate)
+  })
 
   expect settled >= 95
 }
@@ -173,23 +154,27 @@ test "a steady link keeps all of 600 ticks, whatever its payload size, traffic a
 test "so does one that loses or inverts a packet in 1,000" {
   set_time_limit(600s)
   (strays, highest) = each((Strays.lost, 1e-5), (Strays.either, 1e-2))
-  var rng = random.new(1), settled = 0
-  for _ in 0..100 {
-    if Link { strays }.settles(edit rng, draw_between(edit rng, 1e-5, highest)) { settled += 1 }
-  }
+  settled = count_tries(100, (edit rng) => {
+    Link { strays }.settles(edit rng, draw_between(edit rng, 1e-5, highest))
+  })
 
   expect settled >= 95
 }
 
 test "a still dish that loses a packet in 1,000 is never called worse" {
   set_time_limit(600s)
-  held = count_runs((edit rng, edit meter) => not says_worse(edit rng, edit meter, 600, 1e-5))
+  held = count_tries(100, (edit rng) => {
+    var meter = Meter(1500, 600)
+    not says_worse(edit rng, edit meter, 600, 1e-5)
+  })
+
   expect held >= 95
 }
 
 test "but it is within 10 ticks of a step to 1e-3" {
   set_time_limit(120s)
-  held = count_runs((edit rng, edit meter) => {
+  held = count_tries(100, (edit rng) => {
+    var meter = Meter(1500, 600)
     not says_worse(edit rng, edit meter, 100, 1e-5) and says_worse(edit rng, edit meter, 10, 1e-3)
   })
 

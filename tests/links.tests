@@ -3,7 +3,7 @@
 import eec { Code, Estimate, Layout, PayloadSize, Reading, Tally }
 import random
 import ../demo/link
-import ./traffic { draw_between, draw_up_to }
+import ./helpers { TestedSize, bounds_hold, count_tries, draw_between, draw_up_to }
 
 fn read_noisy_link(code: Code, packets: Int, error_rate: F64, seed: Int) -> Reading {
   var rng = random.new(seed), tally = Tally(code.payload_size())
@@ -25,7 +25,7 @@ test "the bounds hold the true rate at least 95 times in 100" {
   var held = 0
   for seed in 0..200 {
     reading = read_noisy_link(code, packets, error_rate, seed)
-    if reading is :measured(found) and found.low <= error_rate <= found.high { held += 1 }
+    if reading is :measured(found) and bounds_hold(found, error_rate) { held += 1 }
   }
 
   expect held >= 190
@@ -93,8 +93,6 @@ test "a receiver that's stuck on one level is beyond measurement" {
   }
 }
 
-type TestedSize = Int where 1 <= it <= 3000
-
 test "so is one with any payload size and seed" (payload_size: TestedSize, seed: u64) {
   expect_stuck_receiver_is_seen(Code(payload_size, seed), each(u8(0), 255))
 }
@@ -125,7 +123,7 @@ test "a link that fades or drops out is called uneven, and its mean rate is with
     link.add_noise(edit rng, edit packet, if index % period == 0 { worst } else { usual })
   })
 
-  expect reading is :uneven(found) and found.low <= truth <= found.high
+  expect reading is :uneven(found) and bounds_hold(found, truth)
   expect reading is :uneven(found) and truth / 3.0 < found.rate < 1.5 * truth
 }
 
@@ -154,9 +152,7 @@ test "the bounds hold the mean rate 95 times in 100, even if a fade is too sligh
     }, payload_size)
 
     if reading is :measured(_) { measured += 1 }
-    if reading is :measured(found) | :uneven(found) and found.low <= truth <= found.high {
-      held += 1
-    }
+    if reading is :measured(found) | :uneven(found) and bounds_hold(found, truth) { held += 1 }
   }
 
   expect held >= 57
@@ -184,7 +180,7 @@ test "so do the close bounds, on the deepest fades that often pass for steady" {
 
     :measured(found) = reading else continue
     measured += 1
-    if found.low <= truth <= found.high { held += 1 }
+    if bounds_hold(found, truth) { held += 1 }
   }
 
   expect measured >= 150 and 100 * held >= 95 * measured
@@ -213,7 +209,7 @@ test "short bursts are called uneven, and their mean rate is within the bounds" 
     link.add_noise(edit rng, edit packet[start..start + 2], 0.5)
   })
 
-  expect reading is :uneven(found) and found.low <= truth <= found.high
+  expect reading is :uneven(found) and bounds_hold(found, truth)
   expect reading is :uneven(found) and 0.9 * truth < found.rate < 2.0 * truth
 }
 
@@ -252,7 +248,7 @@ test "a link that inverts some of its packets is uneven, and its mean rate is wi
     if index % period == 0 { invert(edit packet) } else { 0 }
   })
 
-  expect reading is :uneven(found) and found.low <= truth <= found.high
+  expect reading is :uneven(found) and bounds_hold(found, truth)
 }
 
 // These seeds deal none of the damaged bits into the smallest groups.
@@ -263,7 +259,7 @@ test "so is a link that garbles the start of every packet" {
     link.add_noise(edit rng, edit packet[..garbled], 0.5)
   }, payload_size, u64(seed))
 
-  expect reading is :uneven(found) and found.low <= truth <= found.high
+  expect reading is :uneven(found) and bounds_hold(found, truth)
 }
 
 // Something that happens to some of a link's packets, on top of its usual noise.
@@ -321,7 +317,7 @@ fn count_flips(sent: [u8], received: [u8]) -> Int {
 
 test "an uneven reading's bounds hold the mean rate 95 times in 100, for each kind of fault" {
   links = read_drawn_links(each(FaultKind.all))
-  held = links.count(((found, truth)) => found.low <= truth <= found.high)
+  held = links.count(((found, truth)) => bounds_hold(found, truth))
   expect links.size >= 100
   expect F64(held) / F64(links.size) >= 0.95
 }
@@ -381,7 +377,7 @@ fn shows_mishaps(
   }
 
   truth = F64(flips) / F64(8 * packets * code.packet_size())
-  tally.reading() is :uneven(found) and found.low <= truth <= found.high
+  tally.reading() is :uneven(found) and bounds_hold(found, truth)
 }
 
 test "a few inverted or lost packets in 1,000 are uneven, and the bounds hold the mean rate" {
@@ -393,10 +389,9 @@ test "a few inverted or lost packets in 1,000 are uneven, and the bounds hold th
   )
 
   code = Code(payload_size, 1)
-  var rng = random.new(1), shown = 0
-  for _ in 0..100 {
-    if shows_mishaps(edit rng, code, 1000, usual_rate, List.filled(count, mishap)) { shown += 1 }
-  }
+  shown = count_tries(100, (edit rng) => {
+    shows_mishaps(edit rng, code, 1000, usual_rate, List.filled(count, mishap))
+  })
 
   expect shown >= 95
 }
@@ -404,8 +399,7 @@ test "a few inverted or lost packets in 1,000 are uneven, and the bounds hold th
 test "so is any link with from one to half of its packets inverted, lost, or some of each" {
   set_time_limit(120s)
   inverted_share = each(1.0, 0.0, 0.5, 0.1)
-  var rng = random.new(1), shown = 0
-  for _ in 0..300 {
+  shown = count_tries(300, (edit rng) => {
     code = Code(499 + draw_up_to(edit rng, 9000), rng.next())
     packets = 9 + draw_up_to(edit rng, 1000)
     usual_rate = draw_between(edit rng, 1e-6, 1e-2)
@@ -413,8 +407,8 @@ test "so is any link with from one to half of its packets inverted, lost, or som
       if rng.chance(inverted_share) { Mishap.inverted } else { Mishap.lost }
     })
 
-    if shows_mishaps(edit rng, code, packets, usual_rate, mishaps) { shown += 1 }
-  }
+    shows_mishaps(edit rng, code, packets, usual_rate, mishaps)
+  })
 
   expect shown >= 285
 }
@@ -436,10 +430,8 @@ test "that holds 95 times in 100 at each of the limits" {
   )
 
   mishaps = List.filled(inverted, Mishap.inverted) + List.filled(lost, Mishap.lost)
-  var rng = random.new(1), shown = 0
-  for _ in 0..200 {
-    if shows_mishaps(edit rng, code, packets, usual_rate, mishaps) { shown += 1 }
-  }
+  shown =
+    count_tries(200, (edit rng) => { shows_mishaps(edit rng, code, packets, usual_rate, mishaps) })
 
   expect shown >= 190
 }
@@ -478,12 +470,11 @@ test "a few inverted packets raise the upper bound to under three times the mean
 }
 
 test "and lost packets are seldom taken for inverted ones" {
-  var rng = random.new(1), kept = 0
-  for _ in 0..100 {
+  kept = count_tries(100, (edit rng) => {
     var (tally, _) = send(edit rng, Code(500, 1), 500, 1e-6)
     tally.add(send(edit rng, Code(500, 1), 500, 1e-6, :lost).0)
-    if tally.reading() == Tally.from_counts(500, 1000, tally.counts()).reading() { kept += 1 }
-  }
+    tally.reading() == Tally.from_counts(500, 1000, tally.counts()).reading()
+  })
 
   expect kept >= 95
 }

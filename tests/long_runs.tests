@@ -3,8 +3,9 @@
 import eec { Code, PayloadSize, Tally }
 import random
 import ../simulation/tallies { totals_of }
+import ./helpers { bounds_hold, count_tries, draw_between, draw_up_to }
 import ./runs { Groups, Run }
-import ./traffic { draw_between, draw_up_to, send }
+import ./traffic { send }
 
 // Of every four packets, two were undamaged, one was pure noise and one was inverted.
 test "430 million packets don't make a terrible link look good" {
@@ -16,15 +17,8 @@ test "430 million packets don't make a terrible link look good" {
   ]).reading()
 
   var rng = random.new(1)
-  expect reading is :uneven(found) and found.low <= 0.375 <= found.high
+  expect reading is :uneven(found) and bounds_hold(found, 0.375)
   expect reading.compare(send(edit rng, Code(1500, 2027), 2000, 0.15).reading()) != :better
-}
-
-// In how many tries the run reads as it should.
-fn count_true(payload_size: PayloadSize, run: Run, tries: Size = 100) -> Int {
-  var rng = random.new(1)
-  groups = Groups.sized(payload_size)
-  List.filled_by(tries, _ => run.reads_truly(edit rng, groups)).count(is_true => is_true)
 }
 
 test "lost and inverted packets are uneven, with bounds that hold the mean, however many come" {
@@ -42,14 +36,14 @@ test "lost and inverted packets are uneven, with bounds that hold the mean, howe
     Run { packets, lost: packets / 4, inverted: packets.isqrt(), usual_rate: 0.0 },
   )
 
-  expect count_true(payload_size, run) >= 95
+  groups = Groups.sized(payload_size)
+  expect count_tries(100, (edit rng) => run.reads_truly(edit rng, groups)) >= 95
 }
 
 test "so is any mix of them, from one packet to half, in runs of each length" {
   set_time_limit(120s)
   doublings = 4 + 5 * each(0..10)
-  var rng = random.new(doublings), held = 0
-  for _ in 0..300 {
+  held = count_tries(300, (edit rng) => {
     groups = Groups.sized(499 + draw_up_to(edit rng, 1 << 20))
     packets = min((1 << doublings) * draw_up_to(edit rng, 32), 1 << 50)
 
@@ -64,8 +58,8 @@ test "so is any mix of them, from one packet to half, in runs of each length" {
     lost = if rng.chance(0.5) { fewer } else { strays - fewer }
     usual_rate = draw_between(edit rng, 1e-9, 1e-2)
     run = Run { packets, lost, inverted: strays - lost, usual_rate }
-    if run.reads_truly(edit rng, groups) { held += 1 }
-  }
+    run.reads_truly(edit rng, groups)
+  }, seed: doublings)
 
   expect held >= 285
 }
@@ -83,13 +77,14 @@ test "a link that only loses packets keeps an upper bound under twice its mean" 
 test "20 billion packets don't make a steady link uneven" {
   counts = [12672000000, 24842188800, 73912835437, 263114496454]
   reading = Tally.from_counts(402, 20_000_000_000, counts).reading()
-  expect reading is :measured(found) and found.low <= 1e-2 <= found.high
+  expect reading is :measured(found) and bounds_hold(found, 1e-2)
 }
 
 // The largest groups of these sizes don't all have the same number of bits.
 test "a steady link is measured in the largest tally, with bounds that hold its rate" {
-  payload_size = each(201, 399, 402, 510, 1502)
-  expect count_true(payload_size, Run { packets: 1 << 50, usual_rate: 1e-2 }) >= 95
+  groups = Groups.sized(each(201, 399, 402, 510, 1502))
+  run = Run { packets: 1 << 50, usual_rate: 1e-2 }
+  expect count_tries(100, (edit rng) => run.reads_truly(edit rng, groups)) >= 95
 }
 
 test "so is one with any payload size and rate, by its whole tally or its totals" {
@@ -103,19 +98,19 @@ test "so is one with any payload size and rate, by its whole tally or its totals
     // Most of these leave the largest groups short of saturated, where their size matters most.
     rate = min(draw_between(edit rng, 0.01, 100.0) / F64(payload_size), 0.2)
     tally = Run { packets, usual_rate: rate }.draw(edit rng, Groups.sized(payload_size))
-    if is_measured_at(tally, rate) { whole += 1 }
-    if is_measured_at(totals_of(tally), rate) { by_totals += 1 }
+    if tally.reading() is :measured(found) and bounds_hold(found, rate) { whole += 1 }
+    if totals_of(tally).reading() is :measured(found) and bounds_hold(found, rate) {
+      by_totals += 1
+    }
   }
 
   expect whole >= 285 and by_totals >= 285
 }
 
-fn is_measured_at(tally: Tally, rate: F64) -> Bool {
-  tally.reading() is :measured(found) and found.low <= rate <= found.high
-}
-
 // Each size has its own unluckiest packet, and at this rate they come nearest to standing out.
 test "so is one with the most group sizes" {
   set_time_limit(300s)
-  expect count_true(1 << 48, Run { packets: 1 << 50, usual_rate: 9.5779e-12 }, 2000) >= 1900
+  groups = Groups.sized(1 << 48)
+  run = Run { packets: 1 << 50, usual_rate: 9.5779e-12 }
+  expect count_tries(2000, (edit rng) => run.reads_truly(edit rng, groups)) >= 1900
 }

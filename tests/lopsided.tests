@@ -3,8 +3,9 @@
 import eec { Code, Meter, PayloadSize, Reading, Tally }
 import random
 import ../simulation/tallies { totals_of }
+import ./helpers { bounds_hold, count_tries, draw_between, draw_up_to }
 import ./runs { Groups, Ratios, Run }
-import ./traffic { draw_between, draw_up_to, send, send_by_bit }
+import ./traffic { send, send_by_bit }
 
 // The ratios were 1, 2, 4, 8, 1, 2, 4, 8, and the seed was 2027.
 test "the bounds hold the share that was flipped in 2,000 packets" {
@@ -16,15 +17,9 @@ test "the bounds hold the share that was flipped in 2,000 packets" {
   expect reading is :measured(found) and 7.5e-3 < found.low <= 1.001e-2 <= found.high < 1.25e-2
 }
 
-// The runs of which something holds under 95 times in 100, with a seed drawn for each of 200 tries.
-fn falling_short(
-  payload_size: PayloadSize,
-  runs: [Run],
-  holds: fn(edit random.Rng, Run, Groups) -> Bool,
-) -> List<Run> {
-  var rng = random.new(1)
-  dealt = List.filled_by(200, _ => Groups.dealt(payload_size, rng.next()))
-  runs.filter(run => dealt.count(groups => holds(edit rng, run, groups)) < 190)
+// The groups that 200 drawn seeds deal. That's slow, so a test tries all its runs on the same ones.
+fn deal_groups(edit rng: random.Rng, payload_size: PayloadSize) -> List<Groups> {
+  List.filled_by(200, _ => Groups.dealt(payload_size, rng.next()))
 }
 
 test "the bounds hold the mean 95 times in 100, in short runs and long ones" {
@@ -34,9 +29,15 @@ test "the bounds hold the mean 95 times in 100, in short runs and long ones" {
     [1, 30, 600, 2000, 1 << 50].map(packets => Run { packets, usual_rate, ratios })
   })
 
-  missed = falling_short(1500, runs, (edit rng, run, groups) => {
-    reading = run.draw(edit rng, groups).reading()
-    reading.estimate() is some(found) and found.low <= run.usual_rate <= found.high
+  var rng = random.new(1)
+  dealt = deal_groups(edit rng, 1500)
+  missed = runs.filter(run => {
+    held = dealt.count(groups => {
+      reading = run.draw(edit rng, groups).reading()
+      reading.estimate() is some(found) and bounds_hold(found, run.usual_rate)
+    })
+
+    held < 190
   })
 
   expect missed == []
@@ -53,11 +54,9 @@ test "so do those of a link that also loses or inverts a few packets, which is u
     Run { packets: 1 << 50, inverted: (1 << 50) / 80, usual_rate: 1e-2 },
   ].map(run => Run { ..run, ratios: :qam_256 })
 
-  missed = falling_short(
-    each(500, 1500),
-    runs,
-    (edit rng, run, groups) => run.reads_truly(edit rng, groups),
-  )
+  var rng = random.new(1)
+  dealt = deal_groups(edit rng, each(500, 1500))
+  missed = runs.filter(run => dealt.count(groups => run.reads_truly(edit rng, groups)) < 190)
   expect missed == []
 }
 
@@ -69,13 +68,8 @@ test "3 million packets don't give a good link a useless upper bound" {
   ]).reading()
 
   var rng = random.new(1)
-  expect is_close(reading, 1e-4)
+  expect reading is :measured(found) and bounds_hold(found, 1e-4, within: 0.25)
   expect reading.compare(send(edit rng, Code(1500, 2027), 2000, 1e-2).reading()) == :better
-}
-
-// Whether it's measured, with bounds that hold the rate and are within 25% of it.
-fn is_close(reading: Reading, rate: F64) -> Bool {
-  reading is :measured(found) and 0.75 * rate < found.low <= rate <= found.high < 1.25 * rate
 }
 
 test "nor do 600 ticks of a meter on a still dish" {
@@ -85,7 +79,8 @@ test "nor do 600 ticks of a meter on a still dish" {
     meter.tick(send_by_bit(edit rng, code, 100, Ratios.qam_16.rates(1e-3)))
   }
 
-  expect meter.span() == 600 and is_close(meter.reading, 1e-3)
+  expect meter.span() == 600
+  expect meter.reading is :measured(found) and bounds_hold(found, 1e-3, within: 0.25)
 }
 
 test "it's measured within 25%, from as few packets as the 15% promise needs to the largest tally" {
@@ -102,19 +97,28 @@ test "it's measured within 25%, from as few packets as the 15% promise needs to 
     })
   })
 
-  missed = falling_short(1500, runs, (edit rng, run, groups) => {
-    is_close(run.draw(edit rng, groups).reading(), run.usual_rate)
+  var rng = random.new(1)
+  dealt = deal_groups(edit rng, 1500)
+  missed = runs.filter(run => {
+    held = dealt.count(groups => {
+      reading = run.draw(edit rng, groups).reading()
+      reading is :measured(found) and bounds_hold(found, run.usual_rate, within: 0.25)
+    })
+
+    held < 190
   })
 
   expect missed == []
 }
 
 test "so are 60,000 packets at 1e-3, for 95 of the seeds from 1 to 100" {
-  var rng = random.new(1), close = 0
+  var rng = random.new(1)
   run = Run { packets: 60_000, usual_rate: 1e-3, ratios: :qam_256 }
-  for seed in 1..=100 {
-    if is_close(run.draw(edit rng, Groups.dealt(1500, u64(seed))).reading(), 1e-3) { close += 1 }
-  }
+  dealt = List.filled_by(100, at => Groups.dealt(1500, u64(at + 1)))
+  close = dealt.count(groups => {
+    reading = run.draw(edit rng, groups).reading()
+    reading is :measured(found) and bounds_hold(found, 1e-3, within: 0.25)
+  })
 
   expect close >= 95
 }
@@ -125,8 +129,14 @@ test "one lost packet leaves its upper bound under three times the mean" {
     Run { packets: 100_000_000, lost: 1, usual_rate, ratios: :qam_256 }
   })
 
-  missed = falling_short(1500, runs, (edit rng, run, groups) => {
-    run.draw(edit rng, groups).reading() is :uneven(found) and found.high < 3.0 * run.mean_rate()
+  var rng = random.new(1)
+  dealt = deal_groups(edit rng, 1500)
+  missed = runs.filter(run => {
+    held = dealt.count(groups => {
+      run.draw(edit rng, groups).reading() is :uneven(found) and found.high < 3.0 * run.mean_rate()
+    })
+
+    held < 190
   })
 
   expect missed == []
@@ -136,8 +146,7 @@ test "one lost packet leaves its upper bound under three times the mean" {
 test "the bounds hold the mean of a fade, in runs of any length" {
   set_time_limit(120s)
   ratios = each(Ratios.alike, :qam_256)
-  var rng = random.new(1), held = 0
-  for _ in 0..400 {
+  held = count_tries(400, (edit rng) => {
     groups = Groups.dealt(500, rng.next())
     packets = 10 * draw_up_to(edit rng, 1 << 46)
     faded = packets / (1 + draw_up_to(edit rng, min(packets - 1, 10_000)))
@@ -146,8 +155,8 @@ test "the bounds hold the mean of a fade, in runs of any length" {
     var tally = groups.draw(edit rng, packets - faded, ratios.rates(usual_rate))
     tally.add(groups.draw(edit rng, faded, ratios.rates(worst)))
     mean = usual_rate + (worst - usual_rate) * F64(faded) / F64(packets)
-    if tally.reading().estimate() is some(found) and found.low <= mean <= found.high { held += 1 }
-  }
+    tally.reading().estimate() is some(found) and bounds_hold(found, mean)
+  })
 
   expect held >= 380
 }
@@ -157,5 +166,5 @@ test "totals alone still show inverted packets in a long run" {
   run = Run { packets: 1_000_000, inverted: 10_000, usual_rate: 1e-2 }
   var rng = random.new(1)
   reading = totals_of(run.draw(edit rng, Groups.sized(1500))).reading()
-  expect reading is :uneven(found) and found.low <= run.mean_rate() <= found.high
+  expect reading is :uneven(found) and bounds_hold(found, run.mean_rate())
 }

@@ -4,6 +4,7 @@ import codec
 import eec { Code, OutsidePayload, Tally, WrongSize }
 import random
 import ../demo/link
+import ./helpers { TestedSize }
 
 const seed = 2027
 
@@ -187,8 +188,6 @@ test "damaged spare bits are passed on as they came" {
   Code(20, seed).rewrite(edit packet, 3, [0xff, 0x80])
   expect packet[20] == 0x41 ^ 0xe0
 }
-
-type TestedSize = Int where 1 <= it <= 3000
 
 test "any change to any packet writes just its bytes, and keeps the tally" (
   payload_size: TestedSize,

@@ -46,12 +46,3 @@ pub fn undamaged(packets: Int) -> Tally {
   var rng = random.new(1)
   send(edit rng, Code(1500, 1), packets, 0.0)
 }
-
-// Each ratio is equally likely.
-pub fn draw_between(edit rng: random.Rng, low: F64, high: F64) -> F64 {
-  low * (high / low).pow(rng.float())
-}
-
-pub fn draw_up_to(edit rng: random.Rng, most: Int) -> Int {
-  draw_between(edit rng, 1.0, F64(most + 1)).to_int_clamped(1, most)
-}
