@@ -2,7 +2,7 @@
 
 import eec { PayloadSize }
 import random
-import ./trials { Link, Step, turn }
+import ../simulation/trials { Link, Step, turn }
 
 const runs = 200
 const most_ticks = 200

@@ -2,8 +2,8 @@
 
 import eec { Code, Meter, PayloadSize }
 import random
-import ../bench/trials { Link, Step, Strays, turn }
 import ../simulation/tallies { totals_of }
+import ../simulation/trials { Link, Step, turn }
 import ./helpers { bounds_hold, count_tries, draw_between }
 import ./traffic { send }
 
@@ -94,10 +94,10 @@ test "so is one after a long rest" {
 
 test "a tenfold step is followed within 10 ticks, among stray packets" {
   set_time_limit(120s)
-  strays = each(Strays.lost, :inverted)
+  link = each(Link { lost_chance: 0.001 }, Link { inverted_chance: 0.001 })
   (before, after) = each((1e-5, 1e-4), (1e-4, 1e-5), (1e-3, 1e-2), (1e-2, 1e-3))
   step = Step { before, after }
-  expect count_tries(100, (edit rng) => Link { strays }.follows(edit rng, step, 10)) >= 95
+  expect count_tries(100, (edit rng) => link.follows(edit rng, step, 10)) >= 95
 }
 
 test "with a tenth of the traffic, a step that takes several ticks to show leaves none behind" {
@@ -153,9 +153,13 @@ test "a steady link keeps all of 600 ticks, whatever its payload size, traffic a
 
 test "so does one that loses or inverts a packet in 1,000" {
   set_time_limit(600s)
-  (strays, highest) = each((Strays.lost, 1e-5), (Strays.either, 1e-2))
+  (link, highest) = each(
+    (Link { lost_chance: 0.001 }, 1e-5),
+    (Link { lost_chance: 0.0005, inverted_chance: 0.0005 }, 1e-2),
+  )
+
   settled = count_tries(100, (edit rng) => {
-    Link { strays }.settles(edit rng, draw_between(edit rng, 1e-5, highest))
+    link.settles(edit rng, draw_between(edit rng, 1e-5, highest))
   })
 
   expect settled >= 95
@@ -184,7 +188,7 @@ test "but it is within 10 ticks of a step to 1e-3" {
 // Gives the meter ticks in which one packet in 1,000 is lost, and stops early if it says worse.
 fn says_worse(edit rng: random.Rng, edit meter: Meter, ticks: Int, error_rate: F64) -> Bool {
   for _ in 0..ticks {
-    meter.tick(Link { strays: :lost }.draw(edit rng, error_rate))
+    meter.tick(Link { lost_chance: 0.001 }.draw(edit rng, error_rate))
     if meter.comparison() == :worse { return true }
   }
 

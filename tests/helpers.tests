@@ -2,6 +2,8 @@
 
 import eec { Estimate }
 import random
+import ../simulation/drawn { Groups }
+import ../simulation/runs { Run }
 
 // A payload size that's quick to encode.
 pub type TestedSize = Int where 1 <= it <= 3000
@@ -22,6 +24,13 @@ pub fn bounds_hold(found: Estimate, rate: F64, within: F64? = none) -> Bool {
 
   share = within else return true
   (1.0 - share) * rate < found.low and found.high < (1.0 + share) * rate
+}
+
+// Whether a run is uneven if it has strays, or else measured, with bounds that hold its mean.
+pub fn reads_truly(edit rng: random.Rng, run: Run, groups: Groups) -> Bool {
+  reading = run.draw(edit rng, groups).reading()
+  found = reading.estimate() else return false
+  (reading is :uneven(_)) == (run.lost + run.inverted > 0) and bounds_hold(found, run.mean_rate())
 }
 
 // Each ratio is equally likely.

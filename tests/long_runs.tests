@@ -2,9 +2,10 @@
 
 import eec { Code, PayloadSize, Tally }
 import random
+import ../simulation/drawn { Groups }
+import ../simulation/runs { Run }
 import ../simulation/tallies { totals_of }
-import ./helpers { bounds_hold, count_tries, draw_between, draw_up_to }
-import ./runs { Groups, Run }
+import ./helpers { bounds_hold, count_tries, draw_between, draw_up_to, reads_truly }
 import ./traffic { send }
 
 // Of every four packets, two were undamaged, one was pure noise and one was inverted.
@@ -37,7 +38,7 @@ test "lost and inverted packets are uneven, with bounds that hold the mean, howe
   )
 
   groups = Groups.sized(payload_size)
-  expect count_tries(100, (edit rng) => run.reads_truly(edit rng, groups)) >= 95
+  expect count_tries(100, (edit rng) => reads_truly(edit rng, run, groups)) >= 95
 }
 
 test "so is any mix of them, from one packet to half, in runs of each length" {
@@ -58,7 +59,7 @@ test "so is any mix of them, from one packet to half, in runs of each length" {
     lost = if rng.chance(0.5) { fewer } else { strays - fewer }
     usual_rate = draw_between(edit rng, 1e-9, 1e-2)
     run = Run { packets, lost, inverted: strays - lost, usual_rate }
-    run.reads_truly(edit rng, groups)
+    reads_truly(edit rng, run, groups)
   }, seed: doublings)
 
   expect held >= 285
@@ -84,7 +85,7 @@ test "20 billion packets don't make a steady link uneven" {
 test "a steady link is measured in the largest tally, with bounds that hold its rate" {
   groups = Groups.sized(each(201, 399, 402, 510, 1502))
   run = Run { packets: 1 << 50, usual_rate: 1e-2 }
-  expect count_tries(100, (edit rng) => run.reads_truly(edit rng, groups)) >= 95
+  expect count_tries(100, (edit rng) => reads_truly(edit rng, run, groups)) >= 95
 }
 
 test "so is one with any payload size and rate, by its whole tally or its totals" {
@@ -112,5 +113,5 @@ test "so is one with the most group sizes" {
   set_time_limit(300s)
   groups = Groups.sized(1 << 48)
   run = Run { packets: 1 << 50, usual_rate: 9.5779e-12 }
-  expect count_tries(2000, (edit rng) => run.reads_truly(edit rng, groups)) >= 1900
+  expect count_tries(2000, (edit rng) => reads_truly(edit rng, run, groups)) >= 1900
 }

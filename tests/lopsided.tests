@@ -2,9 +2,10 @@
 
 import eec { Code, Meter, PayloadSize, Reading, Tally }
 import random
+import ../simulation/drawn { Groups }
+import ../simulation/runs { Ratios, Run }
 import ../simulation/tallies { totals_of }
-import ./helpers { bounds_hold, count_tries, draw_between, draw_up_to }
-import ./runs { Groups, Ratios, Run }
+import ./helpers { bounds_hold, count_tries, draw_between, draw_up_to, reads_truly }
 import ./traffic { send, send_by_bit }
 
 // The ratios were 1, 2, 4, 8, 1, 2, 4, 8, and the seed was 2027.
@@ -56,7 +57,7 @@ test "so do those of a link that also loses or inverts a few packets, which is u
 
   var rng = random.new(1)
   dealt = deal_groups(edit rng, each(500, 1500))
-  missed = runs.filter(run => dealt.count(groups => run.reads_truly(edit rng, groups)) < 190)
+  missed = runs.filter(run => dealt.count(groups => reads_truly(edit rng, run, groups)) < 190)
   expect missed == []
 }
 
@@ -151,11 +152,10 @@ test "the bounds hold the mean of a fade, in runs of any length" {
     packets = 10 * draw_up_to(edit rng, 1 << 46)
     faded = packets / (1 + draw_up_to(edit rng, min(packets - 1, 10_000)))
     usual_rate = draw_between(edit rng, 1e-6, 0.02)
-    worst = usual_rate * draw_between(edit rng, 1.0, 10.0)
-    var tally = groups.draw(edit rng, packets - faded, ratios.rates(usual_rate))
-    tally.add(groups.draw(edit rng, faded, ratios.rates(worst)))
-    mean = usual_rate + (worst - usual_rate) * F64(faded) / F64(packets)
-    tally.reading().estimate() is some(found) and bounds_hold(found, mean)
+    faded_rate = usual_rate * draw_between(edit rng, 1.0, 10.0)
+    run = Run { packets, usual_rate, ratios, faded, faded_rate }
+    reading = run.draw(edit rng, groups).reading()
+    reading.estimate() is some(found) and bounds_hold(found, run.mean_rate())
   })
 
   expect held >= 380
