@@ -1,13 +1,12 @@
-import ./runs { Ratios }
-import ../tests/traffic { send_by_bit }
+import ./runs { Ratios, Run }
 
 test "a drawn run fails as many checks as real packets do, and with as much scatter" {
   (payload_size, seed) = each((402, u64(1)), (1500, u64(2027)))
-  rates = each(Ratios.all).rates(each(1e-4, 1e-2))
+  run = Run { packets: 20_000, usual_rate: each(1e-4, 1e-2), ratios: each(Ratios.all) }
   var rng = random.new(1)
-  real = send_by_bit(edit rng, Code(payload_size, seed), 20_000, rates)
+  real = run.send(edit rng, Code(payload_size, seed)).tally
   groups = Groups.dealt(payload_size, seed)
-  drawn = List.filled_by(200, _ => groups.draw(edit rng, 20_000, rates))
+  drawn = List.filled_by(200, _ => run.draw(edit rng, groups))
   for level in 0..real.layout.levels {
     expect is_typical(real.failed[level], drawn.map(tally => tally.failed[level]))
     expect is_typical(real.squares[level], drawn.map(tally => tally.squares[level]))

@@ -1,7 +1,8 @@
-// Describes what a link does to a run of packets.
+// Describes what a link does to a run of packets. A test can send those, or just draw their tally.
 
-import eec { Tally }
+import eec { Code, Tally }
 import random
+import ./damage { Sent, flip_bits, send_damaged }
 import ./drawn { Groups }
 import ./tallies { sum_of }
 
@@ -33,6 +34,8 @@ pub data Run {
   inverted: Int = 0,
 }
 
+pub fn Run.steady(packets: Int, rate: F64) -> Run { Run { packets, usual_rate: rate } }
+
 // Packets whose bits are all flipped independently, at the same rates.
 data Part { packets: Int, rates: ByBit }
 
@@ -50,6 +53,18 @@ fn Run.parts(self) -> List<Part> {
 
 pub fn Run.mean_rate(self) -> F64 {
   @parts().sum(part => F64(part.packets) * part.rates.sum()) / F64(8 * @packets)
+}
+
+pub fn Run.send(self, edit rng: random.Rng, code: Code) -> Sent {
+  payload = rng.bytes(code.payload_size())
+  var total = Sent { tally: Tally(code.payload_size()), flips: 0 }
+  for part in @parts() {
+    total.add(send_damaged(edit rng, code, payload, part.packets, (edit noise, edit packet) => {
+      flip_bits(edit noise, edit packet, part.rates)
+    }))
+  }
+
+  total
 }
 
 // Draws the run's tally, with no packets behind it.

@@ -27,6 +27,8 @@ pub fn copies_of(counts: [Int], packets: Int) -> Tally {
   from_levels(1500, packets, levels, counts[0] + counts[1])
 }
 
+pub fn undamaged(packets: Int) -> Tally { copies_of([0; 5], packets) }
+
 pub fn lost_packet() -> Tally { copies_of([16; 5], 1) }
 
 pub fn inverted_packet() -> Tally { copies_of([0, 0, 32, 32, 0], 1) }

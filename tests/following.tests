@@ -2,15 +2,17 @@
 
 import eec { Code, Meter, PayloadSize }
 import random
+import ../simulation/runs { Run }
 import ../simulation/tallies { totals_of }
 import ../simulation/trials { Link, Step, turn }
 import ./helpers { bounds_hold, count_tries, draw_between }
-import ./traffic { send }
 
 // Gives the meter ticks of 100 real packets.
-fn run(edit rng: random.Rng, edit meter: Meter, ticks: Int, error_rate: F64) {
+fn send_ticks(edit rng: random.Rng, edit meter: Meter, ticks: Int, error_rate: F64) {
   code = Code(1500, 1)
-  for _ in 0..ticks { meter.tick(send(edit rng, code, 100, error_rate)) }
+  for _ in 0..ticks {
+    meter.tick(Run.steady(100, error_rate).send(edit rng, code).tally)
+  }
 }
 
 fn is_near(meter: Meter, error_rate: F64) -> Bool {
@@ -21,14 +23,14 @@ test "the meter drops the old rate within three ticks, and closes in on the new 
   set_time_limit(120s)
   held = count_tries(100, (edit rng) => {
     var meter = Meter(1500, 600)
-    run(edit rng, edit meter, 100, 1e-3)
+    send_ticks(edit rng, edit meter, 100, 1e-3)
     if meter.span() != 100 { return false }
 
-    run(edit rng, edit meter, 3, 1e-4)
+    send_ticks(edit rng, edit meter, 3, 1e-4)
     first = meter.reading.estimate() else return false
     if meter.span() > 3 or not bounds_hold(first, 1e-4) { return false }
 
-    run(edit rng, edit meter, 30, 1e-4)
+    send_ticks(edit rng, edit meter, 30, 1e-4)
     meter.reading.estimate() is some(found) and bounds_hold(found, 1e-4, within: 0.15)
   })
 
@@ -39,7 +41,7 @@ test "past the peak, the reading is worse than the best, which is from the peak"
   set_time_limit(120s)
   held = count_tries(100, (edit rng) => {
     var meter = Meter(1500, 600)
-    for error_rate in [1e-2, 1e-4, 1e-3] { run(edit rng, edit meter, 30, error_rate) }
+    for error_rate in [1e-2, 1e-4, 1e-3] { send_ticks(edit rng, edit meter, 30, error_rate) }
     meter.best is some(best) and 31 <= best.tick <= 60 and meter.comparison() == :worse
   })
 
@@ -51,8 +53,8 @@ test "a dish that stays at the peak keeps every tick there, and isn't called wor
   ticks_before = each(0, 30)
   held = count_tries(100, (edit rng) => {
     var meter = Meter(1500, 600)
-    run(edit rng, edit meter, ticks_before, 1e-2)
-    run(edit rng, edit meter, 200, 1e-4)
+    send_ticks(edit rng, edit meter, ticks_before, 1e-2)
+    send_ticks(edit rng, edit meter, 200, 1e-4)
     meter.span() == 200 and meter.comparison() == :unclear
   })
 
@@ -66,7 +68,7 @@ test "the estimate follows a slow turn through the peak and out again" {
     var meter = Meter(1500, 600)
     var near = 0
     for error_rate in falling + falling.reversed() {
-      run(edit rng, edit meter, 1, error_rate)
+      send_ticks(edit rng, edit meter, 1, error_rate)
       if is_near(meter, error_rate) { near += 1 }
     }
 
@@ -112,13 +114,12 @@ test "the last tick before a step leaves, even if a lost packet makes it look li
   held = count_tries(100, (edit rng) => {
     var meter = Meter(1500, 600)
     for _ in 0..4 {
-      run(edit rng, edit meter, 4, 1e-5)
-      var unlucky = send(edit rng, Code(1500, 1), 99, 1e-5)
-      unlucky.add(send(edit rng, Code(1500, 1), 1, 0.5))
-      meter.tick(unlucky)
+      send_ticks(edit rng, edit meter, 4, 1e-5)
+      unlucky = Run { packets: 100, usual_rate: 1e-5, lost: 1 }
+      meter.tick(unlucky.send(edit rng, Code(1500, 1)).tally)
     }
 
-    run(edit rng, edit meter, 10, 1e-4)
+    send_ticks(edit rng, edit meter, 10, 1e-4)
     meter.span() <= 10
   })
 
@@ -199,7 +200,8 @@ test "a stray isn't a move even if it's the only packet of its tick" {
   stray_tick = each(0, 1, 50)
   var rng = random.new(1), meter = Meter(1500, 600)
   for at in 0..60 {
-    meter.tick(send(edit rng, Code(1500, 1), 1, if at == stray_tick { 0.5 } else { 1e-4 }))
+    one = Run { packets: 1, usual_rate: 1e-4, lost: Int(at == stray_tick) }
+    meter.tick(one.send(edit rng, Code(1500, 1)).tally)
   }
 
   expect meter.span() == 60
@@ -208,10 +210,9 @@ test "a stray isn't a move even if it's the only packet of its tick" {
 // Otherwise a link that had begun to drop out would hide behind its good ticks.
 test "but a link that starts to lose one packet in ten has moved" {
   var rng = random.new(each(0..10)), meter = Meter(1500, 600)
-  run(edit rng, edit meter, 20, 1e-4)
-  var failing = send(edit rng, Code(1500, 1), 90, 1e-4)
-  failing.add(send(edit rng, Code(1500, 1), 10, 0.5))
-  meter.tick(failing)
+  send_ticks(edit rng, edit meter, 20, 1e-4)
+  failing = Run { packets: 100, usual_rate: 1e-4, lost: 10 }
+  meter.tick(failing.send(edit rng, Code(1500, 1)).tally)
   expect meter.span() == 1 and meter.comparison() == :worse
 }
 

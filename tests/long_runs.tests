@@ -6,7 +6,6 @@ import ../simulation/drawn { Groups }
 import ../simulation/runs { Run }
 import ../simulation/tallies { totals_of }
 import ./helpers { bounds_hold, count_tries, draw_between, draw_up_to, reads_truly }
-import ./traffic { send }
 
 // Of every four packets, two were undamaged, one was pure noise and one was inverted.
 test "430 million packets don't make a terrible link look good" {
@@ -18,8 +17,9 @@ test "430 million packets don't make a terrible link look good" {
   ]).reading()
 
   var rng = random.new(1)
+  steady = Run.steady(2000, 0.15).send(edit rng, Code(1500, 2027)).tally
   expect reading is :uneven(found) and bounds_hold(found, 0.375)
-  expect reading.compare(send(edit rng, Code(1500, 2027), 2000, 0.15).reading()) != :better
+  expect reading.compare(steady.reading()) != :better
 }
 
 test "lost and inverted packets are uneven, with bounds that hold the mean, however many come" {

@@ -6,7 +6,6 @@ import ../simulation/drawn { Groups }
 import ../simulation/runs { Ratios, Run }
 import ../simulation/tallies { totals_of }
 import ./helpers { bounds_hold, count_tries, draw_between, draw_up_to, reads_truly }
-import ./traffic { send, send_by_bit }
 
 // The ratios were 1, 2, 4, 8, 1, 2, 4, 8, and the seed was 2027.
 test "the bounds hold the share that was flipped in 2,000 packets" {
@@ -69,16 +68,16 @@ test "3 million packets don't give a good link a useless upper bound" {
   ]).reading()
 
   var rng = random.new(1)
+  steady = Run.steady(2000, 1e-2).send(edit rng, Code(1500, 2027)).tally
   expect reading is :measured(found) and bounds_hold(found, 1e-4, within: 0.25)
-  expect reading.compare(send(edit rng, Code(1500, 2027), 2000, 1e-2).reading()) == :better
+  expect reading.compare(steady.reading()) == :better
 }
 
 test "nor do 600 ticks of a meter on a still dish" {
   code = Code(1500, 12)
+  tick = Run { packets: 100, usual_rate: 1e-3, ratios: :qam_16 }
   var rng = random.new(1), meter = Meter(1500, 600)
-  for _ in 0..600 {
-    meter.tick(send_by_bit(edit rng, code, 100, Ratios.qam_16.rates(1e-3)))
-  }
+  for _ in 0..600 { meter.tick(tick.send(edit rng, code).tally) }
 
   expect meter.span() == 600
   expect meter.reading is :measured(found) and bounds_hold(found, 1e-3, within: 0.25)

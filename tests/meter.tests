@@ -2,8 +2,9 @@
 
 import eec { Best, Code, Comparison, Meter, Tally, TickError }
 import random
-import ../simulation/tallies { lost_packet, steady_tally, sum_of, totals_of }
-import ./traffic { send, undamaged }
+import ../simulation/runs { Run }
+import ../simulation/tallies { lost_packet, steady_tally, sum_of, totals_of, undamaged }
+import ./helpers { count_tries }
 
 test "a new meter has a span of 0 and an empty tally" {
   meter = Meter(1500, each(1, 600, 10_000))
@@ -15,11 +16,10 @@ test "a new meter has a span of 0 and an empty tally" {
 test "a lost packet makes the reading uneven until its tick is too old, and then leaves no trace" {
   set_time_limit(120s)
   code = Code(1500, 1)
-  var rng = random.new(1), held = 0
-  for _ in 0..100 {
-    var ticks =
-      List.filled_by(100, at => send(edit rng, code, if at == 29 { 99 } else { 100 }, 1e-4))
-    ticks[29].add(code.inspect(rng.bytes(code.packet_size())))
+  held = count_tries(100, (edit rng) => {
+    ticks = List.filled_by(100, at => {
+      Run { packets: 100, usual_rate: 1e-4, lost: Int(at == 29) }.send(edit rng, code).tally
+    })
 
     var meter = Meter(1500, 50)
     for tick in ticks[..79] { meter.tick(tick) }
@@ -27,9 +27,9 @@ test "a lost packet makes the reading uneven until its tick is too old, and then
     expect meter.tally == sum_of(ticks[79 - meter.span()..79])
 
     meter.tick(ticks[79])
-    if was_uneven and meter.span() == 50 and meter.reading is :measured(_) { held += 1 }
     expect meter.tally == sum_of(ticks[80 - meter.span()..80])
-  }
+    was_uneven and meter.span() == 50 and meter.reading is :measured(_)
+  })
 
   expect held >= 95
 }
@@ -145,7 +145,7 @@ test "the longest memory holds the largest ticks" {
 
 type Quality = clean | fair | poor | noise
 type Traffic = silence | whole(u8, Quality) | totals(u8, Quality)
-type Run = List<Traffic> where it.size <= 40
+type Schedule = List<Traffic> where it.size <= 40
 type ShortMemory = Int where 1 <= it <= 12
 
 table rate_of(quality: Quality) -> F64 {
@@ -158,15 +158,17 @@ table rate_of(quality: Quality) -> F64 {
 fn tally_of(edit rng: random.Rng, traffic: Traffic) -> Tally {
   match traffic {
     :silence => Tally(1500)
-    :whole(packets, quality) => send(edit rng, Code(1500, 1), packets % 16, rate_of(quality))
+    :whole(packets, quality) => {
+      Run.steady(packets % 16, rate_of(quality)).send(edit rng, Code(1500, 1)).tally
+    }
     :totals(packets, quality) => totals_of(tally_of(edit rng, :whole(packets, quality)))
   }
 }
 
-test "a meter agrees with a plain list of all its ticks" (memory: ShortMemory, run: Run) {
+test "a meter agrees with a plain list of all its ticks" (memory: ShortMemory, schedule: Schedule) {
   var rng = random.new(1), meter = Meter(1500, memory), ticks = List<Tally>()
   var estimates = List<(F64, Best)>()
-  for traffic in run {
+  for traffic in schedule {
     span_before = meter.span()
     ticks.push(tally_of(edit rng, traffic))
     meter.tick(ticks[ticks.size - 1])
