@@ -1,16 +1,5 @@
 import codec
-import random
-import ./tests/helpers { TestedSize }
-
-fn random_bytes(size: Size, seed: u64) -> List<u8> {
-  var rng = random.stream(seed, 1)
-  rng.bytes(size)
-}
-
-fn flipped(take packet: List<u8>, bits: [u16]) -> List<u8> {
-  for bit in bits { packet[Int(bit) / 8 % packet.size] ^= u8(1) << (bit % 8) }
-  packet
-}
+import ./tests/helpers { TestedSize, flipped, random_bytes }
 
 test "an undamaged packet keeps its payload, and fails no check" (size: TestedSize, seed: u64) {
   payload = random_bytes(size, seed)
@@ -58,72 +47,6 @@ test "the failed checks depend on the damage alone" (size: TestedSize, seed: u64
   zeros = flipped(code.encode(List.filled(size, u8(0))), damage)
   noise = flipped(code.encode(random_bytes(size, seed)), damage)
   expect code.inspect(zeros) == code.inspect(noise)
-}
-
-test "batches add up to the tally of all their packets" (damages: [List<u16>], cut: u8) {
-  code = Code(200, 5)
-  var whole = Tally(200), first = Tally(200), second = Tally(200)
-  for index, damage in damages {
-    one = code.inspect(flipped(code.encode(random_bytes(200, u64(index))), damage))
-    whole.add(one)
-    if index < cut { first.add(one) } else { second.add(one) }
-  }
-
-  second.add(first)
-  expect second == whole and whole.packets == damages.size
-}
-
-test "a tally keeps each size's worst count, and the sum of its squares" (damages: [List<u16>]) {
-  code = Code(each(20, 200, 1500), 5)
-  sent = code.encode(random_bytes(code.payload_size(), 1))
-  singles = damages.map(damage => code.inspect(flipped(sent, damage)))
-  var whole = Tally(code.payload_size())
-  for one in singles { whole.add(one) }
-  expect whole.has_spread
-  for level in 0..whole.layout.levels {
-    counts = singles.map(one => one.counts()[level])
-    expect whole.worst[level] == (counts.max() else 0)
-    expect whole.squares[level] == counts.sum(count => count * count)
-  }
-}
-
-test "any packets that are known only by their totals leave a tally with just its totals" {
-  noisy = Code(1500, 1).inspect([0; 1520])
-  totals = Tally.from_counts(1500, 1, [0, 1, 2, 3, 4])
-  (first, second) = each((noisy, totals), (totals, noisy))
-  var sum = copy first
-  sum.add(second)
-  expect sum == Tally.from_counts(1500, 2, [16, 17, 18, 19, 20])
-}
-
-test "but the totals of no packets change nothing" {
-  noisy = Code(1500, 1).inspect([0; 1520])
-  var sum = Tally.from_counts(1500, 0, [0; 5])
-  sum.add(noisy)
-  expect sum == noisy
-}
-
-test "a tally that's sent whole is the same tally" (size: TestedSize, damages: [List<u16>]) {
-  code = Code(size, 5)
-  var whole = Tally(size)
-  for damage in damages {
-    whole.add(code.inspect(flipped(code.encode(random_bytes(size, 1)), damage)))
-  }
-
-  totals = Tally.from_counts(size, whole.packets, whole.counts())
-  expect Tally.from_list(whole.to_list()) == whole
-  expect Tally.from_list(totals.to_list()) == totals
-}
-
-test "so is the fullest one, and its list is no longer than an empty one's" {
-  code = Code(1500, 1)
-  var packet = code.encode([0; 1500])
-  for edit byte in packet[1500..] { byte = ~byte }
-  var full = code.inspect(packet)
-  for _ in 0..50 { full.add(full) }
-  expect full.squares[..5] == [1 << 60; 5]
-  expect Tally.from_list(full.to_list()) == full
-  expect full.to_list().size == Tally(1500).to_list().size
 }
 
 test "a receiver that's stuck on one level fails half of the checks" {

@@ -1,4 +1,4 @@
-import ./eec { Code, Tally }
+import ./eec { Tally }
 import ./simulation/tallies {
   copies_of, inverted_packet, lost_packet, read_totals, steady_tally, sum_of, totals_of,
 }
@@ -50,14 +50,4 @@ test "a lopsided link is measured, but is uneven with a lost packet or by its to
   expect "{whole.reading()}" == "1.00e-4 (9.92e-5 to 1.01e-4)"
   expect "{with_lost.reading()}" == "uneven, roughly 1.01e-4 (9.75e-5 to 2.31e-4)"
   expect "{totals_of(whole).reading()}" == "uneven, roughly 1.01e-4 (9.75e-5 to 6.06e-2)"
-}
-
-fn read_one_undamaged(payload_size: PayloadSize) -> Text {
-  code = Code(payload_size, 1)
-  "{code.inspect(code.encode(List.filled(payload_size, u8(0)))).reading()}"
-}
-
-test read_one_undamaged {
-  399 => "too few packets"
-  400 => "no errors seen (under 1.03e-3)"
 }

@@ -1,3 +1,6 @@
+import ./eec { Code }
+import ./tests/helpers { TestedSize, flipped, random_bytes }
+
 test "tallies add count by count" {
   var tally = Tally(1500)
   expect tally.is_clean() and tally.checks() == 0
@@ -7,6 +10,49 @@ test "tallies add count by count" {
   expect tally.counts() == [1, 1, 6, 16, 104]
   expect not tally.is_clean()
   expect tally.evidence()[3] == Evidence { group_bits: 49.0, checks: 160, failed: 16 }
+}
+
+test "batches add up to the tally of all their packets" (damages: [List<u16>], cut: u8) {
+  code = Code(200, 5)
+  var whole = Tally(200), first = Tally(200), second = Tally(200)
+  for index, damage in damages {
+    one = code.inspect(flipped(code.encode(random_bytes(200, u64(index))), damage))
+    whole.add(one)
+    if index < cut { first.add(one) } else { second.add(one) }
+  }
+
+  second.add(first)
+  expect second == whole and whole.packets == damages.size
+}
+
+test "a tally keeps each size's worst count, and the sum of its squares" (damages: [List<u16>]) {
+  code = Code(each(20, 200, 1500), 5)
+  sent = code.encode(random_bytes(code.payload_size(), 1))
+  singles = damages.map(damage => code.inspect(flipped(sent, damage)))
+  var whole = Tally(code.payload_size())
+  for one in singles { whole.add(one) }
+  expect whole.has_spread
+  for level in 0..whole.layout.levels {
+    counts = singles.map(one => one.counts()[level])
+    expect whole.worst[level] == (counts.max() else 0)
+    expect whole.squares[level] == counts.sum(count => count * count)
+  }
+}
+
+test "any packets that are known only by their totals leave a tally with just its totals" {
+  noisy = Code(1500, 1).inspect([0; 1520])
+  totals = Tally.from_counts(1500, 1, [0, 1, 2, 3, 4])
+  (first, second) = each((noisy, totals), (totals, noisy))
+  var sum = copy first
+  sum.add(second)
+  expect sum == Tally.from_counts(1500, 2, [16, 17, 18, 19, 20])
+}
+
+test "but the totals of no packets change nothing" {
+  noisy = Code(1500, 1).inspect([0; 1520])
+  var sum = Tally.from_counts(1500, 0, [0; 5])
+  sum.add(noisy)
+  expect sum == noisy
 }
 
 test "a tally for another payload size is refused, and changes nothing" {
@@ -58,6 +104,29 @@ test "a list has the header, the totals, the squares and the worst counts" {
   expect tally.layout.payload_size == 1500 and tally.packets == 3 and tally.has_spread
   expect tally.counts() == [0, 1, 0, 2, 7] and tally.squares[4] == 21 and tally.worst[4] == 4
   expect tally.to_list() == three_packets
+}
+
+test "a tally that's sent whole is the same tally" (size: TestedSize, damages: [List<u16>]) {
+  code = Code(size, 5)
+  var whole = Tally(size)
+  for damage in damages {
+    whole.add(code.inspect(flipped(code.encode(random_bytes(size, 1)), damage)))
+  }
+
+  totals = Tally.from_counts(size, whole.packets, whole.counts())
+  expect Tally.from_list(whole.to_list()) == whole
+  expect Tally.from_list(totals.to_list()) == totals
+}
+
+test "so is the fullest one, and its list is no longer than an empty one's" {
+  code = Code(1500, 1)
+  var packet = code.encode([0; 1500])
+  for edit byte in packet[1500..] { byte = ~byte }
+  var full = code.inspect(packet)
+  for _ in 0..50 { full.add(full) }
+  expect full.squares[..5] == [1 << 60; 5]
+  expect Tally.from_list(full.to_list()) == full
+  expect full.to_list().size == Tally(1500).to_list().size
 }
 
 test "a list of the wrong length is refused" {

@@ -1,3 +1,4 @@
+import ./eec { Code }
 import ./layout { Layout, PayloadSize }
 import ./simulation/tallies { read_totals }
 import ./tally { PacketCount, Tally }
@@ -92,4 +93,23 @@ test "there's no estimate until each size has 32 checks" {
   expect Tally.from_counts(64, 15, [0; 5]).reading() == :too_few_packets
   expect Tally.from_counts(64, 16, [0; 5]).reading() is :measured(_)
   expect read_totals(1, [0; 5]) is :measured(_)
+}
+
+test "a tally with any packets that are known only by their totals is read by its totals" {
+  counts = [64, 128, 411, 1495, 7432]
+  var mixed = Tally.from_counts(1500, 999, counts)
+  mixed.add(Code(1500, 1).inspect(Code(1500, 1).encode([0; 1500])))
+  for tally in [Tally.from_counts(1500, 1000, counts), mixed, Tally.from_list(mixed.to_list())] {
+    expect "{tally.reading()}" == "1.00e-3 (9.70e-4 to 1.55e-3)"
+  }
+}
+
+fn read_one_undamaged(payload_size: PayloadSize) -> Text {
+  code = Code(payload_size, 1)
+  "{code.inspect(code.encode(List.filled(payload_size, u8(0)))).reading()}"
+}
+
+test read_one_undamaged {
+  399 => "too few packets"
+  400 => "no errors seen (under 1.03e-3)"
 }

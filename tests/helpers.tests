@@ -41,3 +41,13 @@ pub fn draw_between(edit rng: random.Rng, low: F64, high: F64) -> F64 {
 pub fn draw_up_to(edit rng: random.Rng, most: Int) -> Int {
   draw_between(edit rng, 1.0, F64(most + 1)).to_int_clamped(1, most)
 }
+
+pub fn random_bytes(size: Size, seed: u64) -> List<u8> {
+  var rng = random.stream(seed, 1)
+  rng.bytes(size)
+}
+
+pub fn flipped(take packet: List<u8>, bits: [u16]) -> List<u8> {
+  for bit in bits { packet[Int(bit) / 8 % packet.size] ^= u8(1) << (bit % 8) }
+  packet
+}

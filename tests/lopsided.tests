@@ -2,6 +2,7 @@
 
 import eec { Code, Meter, PayloadSize, Reading, Tally }
 import random
+import ../simulation/damage { flip_bits, send_damaged }
 import ../simulation/drawn { Groups }
 import ../simulation/runs { Ratios, Run }
 import ../simulation/tallies { totals_of }
@@ -166,4 +167,14 @@ test "totals alone still show inverted packets in a long run" {
   var rng = random.new(1)
   reading = totals_of(run.draw(edit rng, Groups.sized(1500))).reading()
   expect reading is :uneven(found) and bounds_hold(found, run.mean_rate())
+}
+
+test "a fault in one bit of every byte is measured" {
+  var rng = random.new(1)
+  sent = send_damaged(edit rng, Code(1500, 1), [0; 1500], 200, (edit noise, edit packet) => {
+    flip_bits(edit noise, edit packet, [0.008, 0.0, 0.0, 0.0, 0.0, 0.0, 0.0, 0.0])
+  })
+
+  reading = sent.tally.reading()
+  expect reading is :measured(found) and (found.rate / sent.true_rate() - 1.0).abs() < 0.1
 }
