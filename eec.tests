@@ -16,7 +16,7 @@ test "stamping overwrites whatever was in the trailer" (size: TestedSize, seed: 
   expect packet == expected
 }
 
-test "that includes the spare bits" {
+test "stamping overwrites the trailer's spare bits" {
   var packet = [u8(0); 21]
   packet[20] = each(u8(0x00), 0xFF)
   Code(20, 1).stamp(edit packet)

@@ -11,7 +11,7 @@ test "the chance of failing is that of an odd number of flips" {
   }
 }
 
-test "where groups differ by a bit, it's the mean of their chances" {
+test "where a size's groups differ by a bit, its chance of failing is the mean of theirs" {
   rate = each(1e-15, 0.01, 0.3, 0.5)
   mean = 0.75 * failure_chance(4.0, rate) + 0.25 * failure_chance(5.0, rate)
   expect is_close(failure_chance(4.25, rate), mean)

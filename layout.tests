@@ -33,7 +33,9 @@ test "every usual payload gets a small trailer, and sizes that rise in steps" {
   for payload_size in 1..=10_000 { expect_sound(payload_size) }
 }
 
-test "so does any other payload" (payload_size: PayloadSize) {
+test "a payload of any size gets a small trailer, and sizes that rise in steps" (
+  payload_size: PayloadSize,
+) {
   expect_sound(payload_size)
   expect_sound(1 << 48)
 }

@@ -4,7 +4,10 @@ type Share = F64 where 0.0 <= it <= 1.0
 
 type Packets = Int where 1 <= it <= 1 << 50
 
-test "a size keeps its share of failures, and never gains checks" (packets: Packets, share: Share) {
+test "a discounted size keeps its share of failures, and never gains checks" (
+  packets: Packets,
+  share: Share,
+) {
   checks = 32 * packets
   failed = (share * F64(checks)).to_int_clamped(0, checks)
   size = Evidence { group_bits: Layout(1500).group_bits(each(0..5)), checks, failed }
@@ -14,7 +17,7 @@ test "a size keeps its share of failures, and never gains checks" (packets: Pack
     <= 0.5 + 1e-15 * F64(found.failed)
 }
 
-test "a few failures count in full" {
+test "a size with only a few failures isn't discounted" {
   size = Evidence { group_bits: 2.0, checks: each(32, 1 << 55), failed: each(0, 1, 10) }
   expect discount([size], 1500) == [size]
 }

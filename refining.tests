@@ -5,7 +5,10 @@ import ./simulation/tallies {
 
 type Count = Int where 0 <= it <= 32
 
-test "so does any spread of them" (batches: [([Count; 5], u32)], divisor: u8) {
+test "any whole tally gives ordered bounds, and a rate of 0 only if no check failed" (
+  batches: [([Count; 5], u32)],
+  divisor: u8,
+) {
   var tally = copies_of([0; 5], 1)
   for (counts, more) in batches {
     tally.add(copies_of(counts.map(count => count / (Int(divisor) + 1)), Int(more) + 1))
@@ -17,7 +20,7 @@ test "so does any spread of them" (batches: [([Count; 5], u32)], divisor: u8) {
   }
 }
 
-test "a saturated size has no say in the closer upper bound either" {
+test "a saturated size has no say in a whole tally's closer upper bound" {
   one = copies_of([1, 1, 4, 10, 15], 20).reading()
   :measured(wide) = read_totals(20, [20, 20, 80, 200, 300]) else panic("not measured")
   expect one is :measured(close) and close.rate < close.high < wide.high

@@ -58,11 +58,14 @@ test "every small payload size gives the plain version's parities" {
   for payload_size in 1..=300 { expect_plain_answers(payload_size, u64(payload_size)) }
 }
 
-test "so do sizes on each side of a change of layout" {
+test "payload sizes on each side of a change of layout give the plain version's parities" {
   expect_plain_answers(each(499, 500, 511, 512, 1500, 2047, 2048, 8191, 8192, 9001, 65536), 7)
 }
 
-test "so does any size, with any seed" (payload_size: TestedSize, seed: u64) {
+test "any payload size and seed give the plain version's parities" (
+  payload_size: TestedSize,
+  seed: u64,
+) {
   expect_plain_answers(payload_size, seed)
 }
 

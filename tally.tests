@@ -48,7 +48,7 @@ test "any packets that are known only by their totals leave a tally with just it
   expect sum == Tally.from_counts(1500, 2, [16, 17, 18, 19, 20])
 }
 
-test "but the totals of no packets change nothing" {
+test "adding the totals of no packets leaves a tally whole" {
   noisy = Code(1500, 1).inspect([0; 1520])
   var sum = Tally.from_counts(1500, 0, [0; 5])
   sum.add(noisy)
@@ -84,7 +84,7 @@ test "a tally's refusals print as sentences" {
   expect "{TallyError.impossible_counts}" == "no packets could give those counts"
 }
 
-test "a tally that's rebuilt from its counts is the same tally" (
+test "a tally of totals alone can be rebuilt from its counts" (
   payload_size: PayloadSize,
   packets: PacketCount,
   draws: [Size; max_levels],
@@ -118,7 +118,7 @@ test "a tally that's sent whole is the same tally" (size: TestedSize, damages: [
   expect Tally.from_list(totals.to_list()) == totals
 }
 
-test "so is the fullest one, and its list is no longer than an empty one's" {
+test "the fullest tally can be sent whole, in a list no longer than an empty one's" {
   code = Code(1500, 1)
   var packet = code.encode([0; 1500])
   for edit byte in packet[1500..] { byte = ~byte }
@@ -137,7 +137,7 @@ test "a list of the wrong length is refused" {
   }
 }
 
-test "so is one with a number that's out of range" {
+test "a list with a number that's out of range is refused" {
   var numbers = copy three_packets
   at = each(0..numbers.size)
   numbers[at] = each(-1, Int.min_value(), max_packets + 1, Int.max_value())
@@ -148,7 +148,7 @@ test "so is one with a number that's out of range" {
   }
 }
 
-test "or one whose numbers contradict each other" {
+test "a list whose numbers contradict each other is refused" {
   (packets, has_spread, failed, squares, worst) = each(
     (3, 2, 7, 21, 4),
     (3, 0, 7, 21, 0),
@@ -168,7 +168,7 @@ test "or one whose numbers contradict each other" {
   expect Tally.from_list(numbers) fails :impossible_counts
 }
 
-test "the worst pair has to match the two smallest sizes" {
+test "a list is refused if its worst pair doesn't match the two smallest sizes" {
   var numbers = copy three_packets
   numbers[3] = each(0, 2)
   expect Tally.from_list(numbers) fails :impossible_counts

@@ -3,7 +3,7 @@ import ./layout { Layout, PayloadSize }
 import ./simulation/tallies { read_totals }
 import ./tally { PacketCount, Tally }
 
-test "if every size fails about half the time, that's all the reading says" {
+test "a link is beyond measurement if every size fails about half the time" {
   expect read_totals(100, [1280, 1600, 1590, 1620, 1600]) == :beyond_measurement
   expect read_totals(100, [1279, 1540, 1590, 1620, 1600]) is :measured(_)
   expect Tally.from_counts(64, 1, [1, 1, 2, 1, 1]).reading() == :beyond_measurement
@@ -67,7 +67,7 @@ test "any counts give ordered bounds, and a rate of 0 only if no check failed" (
   expect_sound_reading(1500, packets, shares)
 }
 
-test "so do those of any other payload size" (
+test "counts at any payload size give ordered bounds, and a rate of 0 only if no check failed" (
   payload_size: PayloadSize,
   packets: PacketCount,
   shares: [Share; 24],
@@ -76,7 +76,7 @@ test "so do those of any other payload size" (
 }
 
 // Generated counts seldom agree on a rate, so they're nearly always uneven.
-test "so do counts that one rate explains" {
+test "counts that one rate explains give ordered bounds, and a rate of 0 only if no check failed" {
   payload_size = each(1, 48, 64, 1500, 65_536, 1 << 48)
   packets = each(1, 32, 1000, 1 << 50)
   rate = each(0.0, 1e-25, 1e-12, 1e-6, 1e-3, 0.1, 0.27, 0.5)

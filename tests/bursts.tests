@@ -39,7 +39,7 @@ test "short bursts are called uneven, and their mean rate is within the bounds" 
 }
 
 // These seeds deal none of the damaged bits into the smallest groups.
-test "so is a link that garbles the start of every packet" {
+test "a link that garbles the start of every packet is uneven, and its mean is within the bounds" {
   (payload_size, seed, garbled) = each((1500, 80, 60), (20, 62, 4))
   var rng = random.new(1)
   code = Code(payload_size, u64(seed))

@@ -38,6 +38,9 @@ test "a receiver that's stuck on one level is beyond measurement" {
   }
 }
 
-test "so is one with any payload size and seed" (payload_size: TestedSize, seed: u64) {
+test "a stuck receiver is beyond measurement with any payload size and seed" (
+  payload_size: TestedSize,
+  seed: u64,
+) {
   expect_stuck_receiver_is_seen(Code(payload_size, seed), each(u8(0), 255))
 }

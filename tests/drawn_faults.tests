@@ -65,7 +65,7 @@ test "an uneven reading's bounds hold the mean of a drawn garbled span 95 times 
 }
 
 // Otherwise an upper bound of 1 would pass. A small payload has few checks, and so a looser bound.
-test "and a fade's upper bound is usually under four times its mean rate" {
+test "a drawn fade's upper bound is usually under four times its mean rate" {
   links = read_drawn_links(send_faded)
   close = links.count(((found, truth)) => found.high < 4.0 * truth)
   expect F64(close) / F64(links.size) >= 0.85

@@ -51,7 +51,7 @@ test "the bounds hold the mean rate 95 times in 100, even if a fade is too sligh
 }
 
 // A bound that took a steady-looking link to be steady would miss about half of these.
-test "so do the close bounds, on the deepest fades that often pass for steady" {
+test "measured bounds hold the mean 95 times in 100, on the deepest fades that pass for steady" {
   (payload_size, packets, usual_rate, faded, faded_rate) = each(
     (500, 10, 2e-3, 1, 0.03),
     (1500, 10, 1e-3, 1, 8e-3),

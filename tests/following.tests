@@ -88,7 +88,7 @@ test "a tenfold step is followed within 3 ticks, and a twofold one within 10" {
   expect count_tries(100, (edit rng) => Link {}.follows(edit rng, step, most)) >= 95
 }
 
-test "so is one after a long rest" {
+test "a twofold step after a long rest is followed within 10 ticks" {
   set_time_limit(300s)
   step = Step { before: 2e-4, after: 1e-4, steady_ticks: 150 }
   expect count_tries(100, (edit rng) => Link {}.follows(edit rng, step, 10)) >= 95
@@ -152,7 +152,7 @@ test "a steady link keeps all of 600 ticks, whatever its payload size, traffic a
   expect settled >= 95
 }
 
-test "so does one that loses or inverts a packet in 1,000" {
+test "a link that loses or inverts a packet in 1,000 keeps all of 600 ticks" {
   set_time_limit(600s)
   (link, highest) = each(
     (Link { lost_chance: 0.001 }, 1e-5),
@@ -176,7 +176,7 @@ test "a still dish that loses a packet in 1,000 is never called worse" {
   expect held >= 95
 }
 
-test "but it is within 10 ticks of a step to 1e-3" {
+test "a link that loses a packet in 1,000 is called worse within 10 ticks of a step to 1e-3" {
   set_time_limit(120s)
   held = count_tries(100, (edit rng) => {
     var meter = Meter(1500, 600)
@@ -208,7 +208,7 @@ test "a stray isn't a move even if it's the only packet of its tick" {
 }
 
 // Otherwise a link that had begun to drop out would hide behind its good ticks.
-test "but a link that starts to lose one packet in ten has moved" {
+test "a link at 1e-4 that starts to lose one packet in ten has moved, and is worse" {
   var rng = random.new(each(0..10)), meter = Meter(1500, 600)
   send_ticks(edit rng, edit meter, 20, 1e-4)
   failing = Run { packets: 100, usual_rate: 1e-4, lost: 10 }

@@ -41,7 +41,7 @@ test "lost and inverted packets are uneven, with bounds that hold the mean, howe
   expect count_tries(100, (edit rng) => reads_truly(edit rng, run, groups)) >= 95
 }
 
-test "so is any mix of them, from one packet to half, in runs of each length" {
+test "any mix of strays, from one packet to half of any run, is uneven with bounds that hold" {
   set_time_limit(120s)
   doublings = 4 + 5 * each(0..10)
   held = count_tries(300, (edit rng) => {
@@ -65,7 +65,7 @@ test "so is any mix of them, from one packet to half, in runs of each length" {
   expect held >= 285
 }
 
-// Otherwise an upper bound of 1 would pass those.
+// Otherwise an upper bound of 1 would pass the tests of lost packets.
 test "a link that only loses packets keeps an upper bound under twice its mean" {
   packets = each(1_000_000, 3_000_000_000, 1 << 50)
   run = Run { packets, lost: packets / each(2, 10, 1000), usual_rate: 1e-5 }
@@ -88,7 +88,7 @@ test "a steady link is measured in the largest tally, with bounds that hold its 
   expect count_tries(100, (edit rng) => reads_truly(edit rng, run, groups)) >= 95
 }
 
-test "so is one with any payload size and rate, by its whole tally or its totals" {
+test "a steady link is measured at any payload size and rate, by its whole tally or its totals" {
   set_time_limit(120s)
   largest_size = each(2048, 1 << 48)
   packets = each(1000, 1_000_000_000, 1 << 40, 1 << 50)
@@ -109,7 +109,7 @@ test "so is one with any payload size and rate, by its whole tally or its totals
 }
 
 // Each size has its own unluckiest packet, and at this rate they come nearest to standing out.
-test "so is one with the most group sizes" {
+test "a steady link with the most group sizes is measured in the largest tally" {
   set_time_limit(300s)
   groups = Groups.sized(1 << 48)
   run = Run { packets: 1 << 50, usual_rate: 9.5779e-12 }

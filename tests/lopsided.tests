@@ -9,7 +9,7 @@ import ../simulation/tallies { totals_of }
 import ./helpers { bounds_hold, count_tries, draw_between, draw_up_to, reads_truly }
 
 // The ratios were 1, 2, 4, 8, 1, 2, 4, 8, and the seed was 2027.
-test "the bounds hold the share that was flipped in 2,000 packets" {
+test "a lopsided link's bounds hold the share that was flipped in 2,000 packets" {
   reading = Tally.from_list([
     1500, 2000, 1, 7, 1323, 2669, 7552, 20470, 31986,
     2123, 6037, 35176, 223188, 527154, 3, 6, 11, 19, 26,
@@ -23,7 +23,7 @@ fn deal_groups(edit rng: random.Rng, payload_size: PayloadSize) -> List<Groups> 
   List.filled_by(200, _ => Groups.dealt(payload_size, rng.next()))
 }
 
-test "the bounds hold the mean 95 times in 100, in short runs and long ones" {
+test "a lopsided link's bounds hold its mean 95 times in 100, in short runs and long ones" {
   set_time_limit(300s)
   ratios = each(Ratios.qam_16, :qam_256)
   runs = [1e-5, 2.7e-3, 1e-2, 0.02].flat_map(usual_rate => {
@@ -44,7 +44,7 @@ test "the bounds hold the mean 95 times in 100, in short runs and long ones" {
   expect missed == []
 }
 
-test "so do those of a link that also loses or inverts a few packets, which is uneven" {
+test "a lopsided link that loses or inverts a few packets is uneven, and the bounds hold its mean" {
   set_time_limit(300s)
   runs = [
     Run { packets: 2000, lost: 1, usual_rate: 1e-2 },
@@ -62,7 +62,7 @@ test "so do those of a link that also loses or inverts a few packets, which is u
 }
 
 // Odd bits were flipped twice as often as even ones, and the seed was 2027.
-test "3 million packets don't give a good link a useless upper bound" {
+test "3 million packets don't give a good lopsided link a useless upper bound" {
   reading = Tally.from_list([
     1500, 3000000, 1, 3, 18638, 39327, 125103, 471430, 2902786,
     18748, 39821, 130153, 543418, 5623770, 2, 3, 4, 4, 9,
@@ -74,7 +74,7 @@ test "3 million packets don't give a good link a useless upper bound" {
   expect reading.compare(steady.reading()) == :better
 }
 
-test "nor do 600 ticks of a meter on a still dish" {
+test "a meter keeps 600 ticks of a lopsided link, and measures it within 25%" {
   code = Code(1500, 12)
   tick = Run { packets: 100, usual_rate: 1e-3, ratios: :qam_16 }
   var rng = random.new(1), meter = Meter(1500, 600)
@@ -84,7 +84,7 @@ test "nor do 600 ticks of a meter on a still dish" {
   expect meter.reading is :measured(found) and bounds_hold(found, 1e-3, within: 0.25)
 }
 
-test "it's measured within 25%, from as few packets as the 15% promise needs to the largest tally" {
+test "a lopsided link is measured within 25%, from the fewest packets promised to the most" {
   set_time_limit(300s)
   ratios = each(Ratios.qam_16, :qam_256)
 
@@ -112,7 +112,7 @@ test "it's measured within 25%, from as few packets as the 15% promise needs to 
   expect missed == []
 }
 
-test "so are 60,000 packets at 1e-3, for 95 of the seeds from 1 to 100" {
+test "60,000 lopsided packets at 1e-3 are measured within 25%, for 95 of the seeds from 1 to 100" {
   var rng = random.new(1)
   run = Run { packets: 60_000, usual_rate: 1e-3, ratios: :qam_256 }
   dealt = List.filled_by(100, at => Groups.dealt(1500, u64(at + 1)))
@@ -124,7 +124,7 @@ test "so are 60,000 packets at 1e-3, for 95 of the seeds from 1 to 100" {
   expect close >= 95
 }
 
-test "one lost packet leaves its upper bound under three times the mean" {
+test "one lost packet leaves a lopsided link's upper bound under three times its mean" {
   set_time_limit(120s)
   runs = [1e-5, 1e-3, 1e-2].map(usual_rate => {
     Run { packets: 100_000_000, lost: 1, usual_rate, ratios: :qam_256 }

@@ -104,7 +104,7 @@ test "a link that's always beyond measurement has no best" {
   expect meter.best is none and meter.comparison() == :unclear
 }
 
-test "shorter gaps lose nothing" {
+test "gaps of under three empty ticks drop nothing from the span" {
   var meter = Meter(1500, 600)
   for at in 0..30 {
     meter.tick(undamaged(if at % 3 == 0 { 100 } else { 0 }))

@@ -24,7 +24,7 @@ test "a change fails no check, and writing the old bytes back undoes it" {
   expect packet == counting_packet()
 }
 
-test "the payload's last byte can be written" {
+test "a repeater can write the payload's last byte" {
   var packet = counting_packet()
   Code(20, seed).rewrite(edit packet, 19, [0xaa])
   expect codec.hex(packet) == "000102030405060708090a0b0c0d0e0f101112aa5d"

@@ -5,7 +5,7 @@ import random
 import ../simulation/runs { Run }
 import ./helpers { bounds_hold, count_tries }
 
-test "the bounds hold the true rate at least 95 times in 100" {
+test "a few packets of a steady link give bounds that hold its rate 95 times in 100" {
   set_time_limit(120s)
   (payload_size, packets) = each((1500, 1), (1500, 8), (64, 16))
   error_rate = each(1e-5, 2e-4, 1e-3, 2.6e-3, 0.016, 0.06, 0.15)

@@ -1,4 +1,4 @@
-// Real packets on links that lose or invert some of them.
+// Real packets on links that lose or invert some of them. Those are called strays.
 
 import eec { Code, Tally }
 import random
@@ -26,7 +26,7 @@ test "a few inverted or lost packets in 1,000 are uneven, and the bounds hold th
   expect shown >= 95
 }
 
-test "so is any link with from one to half of its packets inverted, lost, or some of each" {
+test "from one stray packet to half of them make any link uneven, and the bounds hold its mean" {
   set_time_limit(120s)
   inverted_share = each(1.0, 0.0, 0.5, 0.1)
   shown = count_tries(300, (edit rng) => {
@@ -42,7 +42,7 @@ test "so is any link with from one to half of its packets inverted, lost, or som
 }
 
 // Drawn links could meet the rule on the whole, and still miss it where it's hardest.
-test "that holds 95 times in 100 at each of the limits" {
+test "strays show 95 times in 100 at the limits of the payload size, the rate and their number" {
   set_time_limit(120s)
   code = Code(each(500, 512, 1500), 1)
   usual_rate = each(1e-9, 1e-2)
@@ -85,7 +85,7 @@ test "an inverted packet shows in whichever batch it's sent, however the batches
   expect sum == whole and sum.reading() == whole.reading() and sum.reading() is :uneven(_)
 }
 
-// Otherwise an upper bound of 1 would pass the tests above.
+// Otherwise an upper bound of 1 would pass the tests of inverted packets.
 test "a few inverted packets raise the upper bound to under three times the mean rate" {
   (usual_rate, inverted, truth) = each((1e-2, 10, 1.98e-2), (1e-3, 1, 2e-3))
   var rng = random.new(each(0..5))
@@ -93,7 +93,7 @@ test "a few inverted packets raise the upper bound to under three times the mean
   expect tally.reading() is :uneven(found) and truth < found.high < 3.0 * truth
 }
 
-test "and lost packets are seldom taken for inverted ones" {
+test "lost packets are seldom taken for inverted ones" {
   kept = count_tries(100, (edit rng) => {
     tally = Run { packets: 1000, usual_rate: 1e-6, lost: 500 }.send(edit rng, Code(500, 1)).tally
     tally.reading() == totals_of(tally).reading()
