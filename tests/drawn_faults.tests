@@ -3,8 +3,8 @@
 import eec { Code, Estimate, TallyError, WrongSize }
 import random
 import ../demo/link
-import ../simulation/runs { Run }
 import ../simulation/damage { Sent, flip_bits, send_damaged }
+import ../simulation/runs { Run }
 import ./helpers { bounds_hold, draw_between, draw_up_to }
 
 // Returns the uneven estimates of 300 drawn links, each with its link's true rate. `send_faulty` is
