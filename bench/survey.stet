@@ -1,4 +1,4 @@
-// Measures how a meter holds and follows, for the table in README.md. It takes ten minutes.
+// Measures how a meter holds and follows, for the table in README.md. It takes 10 to 30 minutes.
 
 import eec { PayloadSize }
 import random
